@@ -1,0 +1,20 @@
+// What a call is told, and what it asks its user to send.
+
+// What a destination says about its invitation.
+pub type Report =
+  // News such as "ringing" or "third in the queue", which only goes into the history.
+  | progress(Text)
+  // The text names the session that accepting opened. It tells a repeated message from a second
+  // device that picked up at the same destination.
+  | accepted(Text)
+
+// Something for the user to send.
+pub type Action = invite(Text) | cancel(Text, CancelCause) | hang_up(Acceptance) | answer(Answer)
+
+// The final answer for the caller.
+pub type Answer = accepted(Acceptance) | abandoned
+
+pub data Acceptance { destination: Text, session: Text }
+
+// Why an invitation is withdrawn. A phone can use this to decide whether to show a missed call.
+pub type CancelCause = accepted_elsewhere | abandoned

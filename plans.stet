@@ -1,0 +1,5 @@
+// Whom a call should ring.
+
+pub data Target { destination: Text }
+
+pub data Plan { targets: List<Target> }

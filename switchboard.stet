@@ -1,0 +1,96 @@
+// Keeps the branches and the final answer. Only this module can change those or issue an action, so
+// the call's rules hold whatever the code around it asks for.
+
+import ./history { Branch, Entry, Event, Status }
+import ./messages { Acceptance, Action, Answer, CancelCause }
+
+pub type Switchboard {
+  pub readonly now: Duration = 0s,
+  pub readonly branches: Map<Text, Branch> = Map(),
+  pub readonly answer: Answer? = none,
+  outbox: List<Action> = [],
+}
+
+pub fn Switchboard.new() -> Switchboard { Switchboard {} }
+
+pub fn Switchboard.status(self, destination: Str) -> Status? { @branches.get(destination)?.status }
+
+pub fn Switchboard.was_invited(self, destination: Str) -> Bool {
+  @status(destination) is some(status) and status is not :waiting and status is not :skipped
+}
+
+// Reports may be stamped by several tasks and arrive out of order, so time never moves back.
+pub fn Switchboard.set_time(edit self, now: Duration) { @now = max(@now, now) }
+
+// Returns the actions that were issued since this was last called.
+pub fn Switchboard.take_actions(edit self) -> List<Action> { replace(edit @outbox, []) }
+
+// Adds a branch that waits to be invited, unless the destination has one already.
+pub fn Switchboard.add(edit self, destination: Str) {
+  require @answer is none
+
+  if not @branches.has(destination) { @branches[destination] = Branch { destination } }
+}
+
+pub fn Switchboard.record(edit self, destination: Str, take event: Event) {
+  require @branches.has(destination)
+
+  @branches[destination].history.push(Entry { at: @now, event })
+}
+
+// Invites a destination, if it's still waiting.
+pub fn Switchboard.invite(edit self, destination: Str) {
+  if @status(destination) != :waiting { return }
+  @branches[destination].status = :ringing
+  @outbox.push(:invite(destination))
+  @record(destination, :invited)
+}
+
+// Withdraws an invitation, if it's still ringing.
+pub fn Switchboard.cancel(edit self, destination: Str, cause: CancelCause) {
+  if @status(destination) != :ringing { return }
+  @branches[destination].status = :canceled(cause)
+  @outbox.push(:cancel(destination, cause))
+  @record(destination, :canceled(cause))
+}
+
+fn Switchboard.skip(edit self, destination: Str) {
+  if @status(destination) != :waiting { return }
+  @branches[destination].status = :skipped
+  @record(destination, :skipped)
+}
+
+// An acceptance wins if the caller is still waiting. Otherwise it's hung up, unless it only repeats
+// the winner's.
+pub fn Switchboard.accept(edit self, acceptance: Acceptance) {
+  require @was_invited(acceptance.destination)
+
+  Acceptance { destination, session } = acceptance
+  if @answer is none {
+    @branches[destination].status = :won
+    @record(destination, :won(session))
+    @finish(:accepted(acceptance))
+  } else if @answer != :accepted(acceptance) {
+    if @status(destination) != :won { @branches[destination].status = :hung_up }
+    @outbox.push(:hang_up(acceptance))
+    @record(destination, :hung_up(session))
+  }
+}
+
+// Stops every branch that's still ringing or waiting, and answers the caller.
+pub fn Switchboard.finish(edit self, answer: Answer) {
+  require @answer is none
+
+  for destination in @branches.keys() {
+    @cancel(destination, cancel_cause(answer))
+    @skip(destination)
+  }
+
+  @answer = answer
+  @outbox.push(:answer(answer))
+}
+
+table cancel_cause(answer: Answer) -> CancelCause {
+  :accepted(_) => :accepted_elsewhere
+  :abandoned   => :abandoned
+}
