@@ -1,6 +1,7 @@
 // The record that a call keeps of each destination.
 
 import ./messages { CancelCause, Report }
+import ./refusals { Refusal }
 
 pub data Branch { destination: Text, status: Status = :waiting, history: List<Entry> = [] }
 
@@ -11,6 +12,7 @@ pub type Status =
   | skipped
   // It has been invited, whether or not it has reported any progress.
   | ringing
+  | refused(Refusal)
   | canceled(CancelCause)
   | won
   // It accepted too late.

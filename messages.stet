@@ -1,5 +1,7 @@
 // What a call is told, and what it asks its user to send.
 
+import ./refusals { Refusal }
+
 // What a destination says about its invitation.
 pub type Report =
   // News such as "ringing" or "third in the queue", which only goes into the history.
@@ -7,14 +9,25 @@ pub type Report =
   // The text names the session that accepting opened. It tells a repeated message from a second
   // device that picked up at the same destination.
   | accepted(Text)
+  // This ends only the destination's own branch.
+  | refused(Refusal)
+  // This ends the whole call.
+  | refused_for_everyone(Refusal)
 
 // Something for the user to send.
 pub type Action = invite(Text) | cancel(Text, CancelCause) | hang_up(Acceptance) | answer(Answer)
 
 // The final answer for the caller.
-pub type Answer = accepted(Acceptance) | abandoned
+pub type Answer =
+  | accepted(Acceptance)
+  // Nobody accepted, and this destination's refusal was the most useful.
+  | refused(Text, Refusal)
+  | refused_for_everyone(Text, Refusal)
+  // The plan was empty.
+  | nobody_invited
+  | abandoned
 
 pub data Acceptance { destination: Text, session: Text }
 
 // Why an invitation is withdrawn. A phone can use this to decide whether to show a missed call.
-pub type CancelCause = accepted_elsewhere | abandoned
+pub type CancelCause = accepted_elsewhere | refused_elsewhere | abandoned

@@ -5,9 +5,11 @@
 
 pub module
 
+import ./choosing { best_refusal }
 import ./history
 import ./messages
 import ./plans
+import ./refusals
 import ./switchboard { Switchboard }
 
 pub type Plan = plans.Plan
@@ -18,6 +20,8 @@ pub type Action = messages.Action
 pub type Answer = messages.Answer
 pub type Acceptance = messages.Acceptance
 pub type CancelCause = messages.CancelCause
+pub type Refusal = refusals.Refusal
+pub type Reason = refusals.Reason
 
 pub type Branch = history.Branch
 pub type Status = history.Status
@@ -59,6 +63,8 @@ pub fn Call.report(edit self, now: Duration, from: Str, report: Report) -> List<
   match report {
     :progress(_) => {}
     :accepted(session) => @board.accept(Acceptance { destination: from, session })
+    :refused(refusal) => @board.refuse(from, refusal)
+    :refused_for_everyone(refusal) => @board.refuse_for_everyone(from, refusal)
   }
 
   @catch_up()
@@ -68,7 +74,7 @@ pub fn Call.report(edit self, now: Duration, from: Str, report: Report) -> List<
 // Ends the call because the caller has left. It does nothing if there's a final answer already.
 pub fn Call.abandon(edit self, now: Duration) -> List<Action> {
   @board.set_time(now)
-  if @board.answer is none { @board.finish(:abandoned) }
+  if @board.answer is none { @board.finish(:abandoned, cause: :abandoned) }
   @board.take_actions()
 }
 
@@ -76,10 +82,16 @@ pub fn Call.abandon(edit self, now: Duration) -> List<Action> {
 pub fn Call.answer(self) -> Answer? { @board.answer }
 
 // Returns a copy of every branch, with its history.
-pub fn Call.branches(self) -> List<Branch> { @board.branches.values() }
+pub fn Call.branches(self) -> List<Branch> { @board.roster.branches.values() }
 
-pub fn Call.branch(self, destination: Str) -> read Branch? { @board.branches.get(destination) }
+pub fn Call.branch(self, destination: Str) -> read Branch? {
+  @board.roster.branches.get(destination)
+}
 
 fn Call.catch_up(edit self) {
+  if @board.answer is not none { return }
   for target in @plan.targets { @board.invite(target.destination) }
+  if @board.roster.ringing == 0 and @board.roster.waiting == 0 {
+    @board.finish(best_refusal(@branches()), :refused_elsewhere)
+  }
 }

@@ -1,19 +1,23 @@
 // Keeps the branches and the final answer. Only this module can change those or issue an action, so
 // the call's rules hold whatever the code around it asks for.
 
-import ./history { Branch, Entry, Event, Status }
+import ./history { Entry, Event, Status }
 import ./messages { Acceptance, Action, Answer, CancelCause }
+import ./refusals { Refusal }
+import ./roster { Roster }
 
 pub type Switchboard {
   pub readonly now: Duration = 0s,
-  pub readonly branches: Map<Text, Branch> = Map(),
+  pub readonly roster: Roster = Roster.new(),
   pub readonly answer: Answer? = none,
   outbox: List<Action> = [],
 }
 
 pub fn Switchboard.new() -> Switchboard { Switchboard {} }
 
-pub fn Switchboard.status(self, destination: Str) -> Status? { @branches.get(destination)?.status }
+pub fn Switchboard.status(self, destination: Str) -> Status? {
+  @roster.branches.get(destination)?.status
+}
 
 pub fn Switchboard.was_invited(self, destination: Str) -> Bool {
   @status(destination) is some(status) and status is not :waiting and status is not :skipped
@@ -29,19 +33,19 @@ pub fn Switchboard.take_actions(edit self) -> List<Action> { replace(edit @outbo
 pub fn Switchboard.add(edit self, destination: Str) {
   require @answer is none
 
-  if not @branches.has(destination) { @branches[destination] = Branch { destination } }
+  @roster.add(destination)
 }
 
 pub fn Switchboard.record(edit self, destination: Str, take event: Event) {
-  require @branches.has(destination)
+  require @roster.branches.has(destination)
 
-  @branches[destination].history.push(Entry { at: @now, event })
+  @roster.record(destination, Entry { at: @now, event })
 }
 
 // Invites a destination, if it's still waiting.
 pub fn Switchboard.invite(edit self, destination: Str) {
   if @status(destination) != :waiting { return }
-  @branches[destination].status = :ringing
+  @roster.set_status(destination, :ringing)
   @outbox.push(:invite(destination))
   @record(destination, :invited)
 }
@@ -49,15 +53,28 @@ pub fn Switchboard.invite(edit self, destination: Str) {
 // Withdraws an invitation, if it's still ringing.
 pub fn Switchboard.cancel(edit self, destination: Str, cause: CancelCause) {
   if @status(destination) != :ringing { return }
-  @branches[destination].status = :canceled(cause)
+  @roster.set_status(destination, :canceled(cause))
   @outbox.push(:cancel(destination, cause))
   @record(destination, :canceled(cause))
 }
 
 fn Switchboard.skip(edit self, destination: Str) {
   if @status(destination) != :waiting { return }
-  @branches[destination].status = :skipped
+  @roster.set_status(destination, :skipped)
   @record(destination, :skipped)
+}
+
+// Ends one branch, if it's still ringing.
+pub fn Switchboard.refuse(edit self, destination: Str, refusal: Refusal) {
+  if @status(destination) == :ringing { @roster.set_status(destination, :refused(refusal)) }
+}
+
+pub fn Switchboard.refuse_for_everyone(edit self, destination: Str, refusal: Refusal) {
+  require @was_invited(destination)
+
+  if @answer is not none { return }
+  @roster.set_status(destination, :refused(refusal))
+  @finish(:refused_for_everyone(destination, refusal), :refused_elsewhere)
 }
 
 // An acceptance wins if the caller is still waiting. Otherwise it's hung up, unless it only repeats
@@ -67,30 +84,25 @@ pub fn Switchboard.accept(edit self, acceptance: Acceptance) {
 
   Acceptance { destination, session } = acceptance
   if @answer is none {
-    @branches[destination].status = :won
+    @roster.set_status(destination, :won)
     @record(destination, :won(session))
-    @finish(:accepted(acceptance))
+    @finish(:accepted(acceptance), :accepted_elsewhere)
   } else if @answer != :accepted(acceptance) {
-    if @status(destination) != :won { @branches[destination].status = :hung_up }
+    if @status(destination) != :won { @roster.set_status(destination, :hung_up) }
     @outbox.push(:hang_up(acceptance))
     @record(destination, :hung_up(session))
   }
 }
 
 // Stops every branch that's still ringing or waiting, and answers the caller.
-pub fn Switchboard.finish(edit self, answer: Answer) {
+pub fn Switchboard.finish(edit self, answer: Answer, cause: CancelCause) {
   require @answer is none
 
-  for destination in @branches.keys() {
-    @cancel(destination, cancel_cause(answer))
+  for destination in @roster.branches.keys() {
+    @cancel(destination, cause)
     @skip(destination)
   }
 
   @answer = answer
   @outbox.push(:answer(answer))
-}
-
-table cancel_cause(answer: Answer) -> CancelCause {
-  :accepted(_) => :accepted_elsewhere
-  :abandoned   => :abandoned
 }

@@ -1,4 +1,7 @@
-import ringing { Acceptance, Call, Event, Plan, Target }
+import ringing { Acceptance, Call, Event, Plan, Refusal, Target }
+
+pub const busy = Refusal { reason: :busy }
+pub const declined = Refusal { reason: :declined }
 
 // Returns a call that has just invited all of these destinations.
 pub fn ring_all(destinations: [Str]) -> Call {

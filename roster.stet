@@ -1,0 +1,35 @@
+// A call's branches, with counts that save a search through them after every report.
+
+import ./history { Branch, Entry, Status }
+
+pub type Roster {
+  pub readonly branches: Map<Text, Branch> = Map(),
+  pub readonly waiting: Size = 0,
+  pub readonly ringing: Size = 0,
+}
+
+pub fn Roster.new() -> Roster { Roster {} }
+
+// Adds a branch that waits to be invited, unless the destination has one already.
+pub fn Roster.add(edit self, destination: Str) {
+  if @branches.has(destination) { return }
+  @branches[destination] = Branch { destination }
+  @waiting += 1
+}
+
+pub fn Roster.set_status(edit self, destination: Str, take status: Status) {
+  require @branches.has(destination)
+
+  edit branch = @branches[destination]
+  if branch.status is :waiting { @waiting -= 1 }
+  if branch.status is :ringing { @ringing -= 1 }
+  if status is :waiting { @waiting += 1 }
+  if status is :ringing { @ringing += 1 }
+  branch.status = status
+}
+
+pub fn Roster.record(edit self, destination: Str, take entry: Entry) {
+  require @branches.has(destination)
+
+  @branches[destination].history.push(entry)
+}
