@@ -17,9 +17,11 @@ pub fn best_refusal(branches: [Branch]) -> Answer {
   best
 }
 
+// A branch that's still ringing is about to be canceled, since the call's time is up.
 fn refusal_of(status: Status) -> Refusal? {
   match status {
     :refused(refusal) => refusal
+    :ringing | :canceled(:timed_out) => Refusal { reason: :no_answer }
     else => none
   }
 }

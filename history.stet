@@ -1,9 +1,15 @@
 // The record that a call keeps of each destination.
 
 import ./messages { CancelCause, Report }
+import ./plans { TimeLimit }
 import ./refusals { Refusal }
 
-pub data Branch { destination: Text, status: Status = :waiting, history: List<Entry> = [] }
+pub data Branch {
+  destination: Text,
+  ring_for: TimeLimit?,
+  status: Status = :waiting,
+  history: List<Entry> = [],
+}
 
 // Where a branch stands. Only `waiting` and `ringing` keep the caller waiting.
 pub type Status =

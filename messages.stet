@@ -23,11 +23,11 @@ pub type Answer =
   // Nobody accepted, and this destination's refusal was the most useful.
   | refused(Text, Refusal)
   | refused_for_everyone(Text, Refusal)
-  // The plan was empty.
+  // The plan was empty, or time ran out before its first stage.
   | nobody_invited
   | abandoned
 
 pub data Acceptance { destination: Text, session: Text }
 
 // Why an invitation is withdrawn. A phone can use this to decide whether to show a missed call.
-pub type CancelCause = accepted_elsewhere | refused_elsewhere | abandoned
+pub type CancelCause = accepted_elsewhere | refused_elsewhere | timed_out | abandoned

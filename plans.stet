@@ -1,5 +1,22 @@
-// Whom a call should ring.
+// Whom a call should ring, and when.
 
-pub data Target { destination: Text }
+pub type Delay = Duration where it >= 0s
+pub type TimeLimit = Duration where it > 0s
 
-pub data Plan { targets: List<Target> }
+pub data Target {
+  // Destinations are compared byte for byte, so give each one a single spelling.
+  destination: Text,
+  // From the start of the call. Targets with the same delay make up a stage.
+  delay: Delay = 0s,
+  // From the invitation. With none, it rings until the call ends.
+  ring_for: TimeLimit? = none,
+}
+
+pub data Plan {
+  // If a destination is listed twice, only the entry with the shortest delay is used.
+  targets: List<Target>,
+  // The caller is answered by this time, even if no destination says a word.
+  give_up_after: TimeLimit,
+  // Whether a stage waits out its delay even when the earlier ones have all stopped ringing.
+  keep_delays: Bool = false,
+}

@@ -10,10 +10,13 @@ import ./history
 import ./messages
 import ./plans
 import ./refusals
+import ./schedule { Schedule }
 import ./switchboard { Switchboard }
 
 pub type Plan = plans.Plan
 pub type Target = plans.Target
+pub type Delay = plans.Delay
+pub type TimeLimit = plans.TimeLimit
 
 pub type Report = messages.Report
 pub type Action = messages.Action
@@ -36,13 +39,14 @@ NotInvited is Shown {
 }
 
 // One invitation and all of its branches. It's unique because a copy would answer the caller again.
-pub unique type Call { plan: Plan, board: Switchboard }
+pub unique type Call { plan: Plan, board: Switchboard, schedule: Schedule }
 
 // Nobody is invited until the first `advance`.
 pub fn Call.new(take plan: Plan) -> Call {
+  soonest_first = plan.targets.sorted_by(target => target.delay)
   var board = Switchboard.new()
-  for target in plan.targets { board.add(target.destination) }
-  Call { plan, board }
+  for target in soonest_first { board.add(target.destination, target.ring_for) }
+  Call { plan, board, schedule: Schedule.new(soonest_first) }
 }
 
 // Does whatever has come due by `now`.
@@ -78,6 +82,17 @@ pub fn Call.abandon(edit self, now: Duration) -> List<Action> {
   @board.take_actions()
 }
 
+// Returns when to call `advance` next, or none once the caller has an answer. A report can move it.
+pub fn Call.next_due(self) -> Duration? {
+  if @board.answer is not none { return none }
+  if @board.is_exhausted() { return @board.now }
+
+  var due: Duration = @plan.give_up_after
+  if @schedule.next_start() is some(at) { due = min(due, at) }
+  if @schedule.next_timeout() is some(at) { due = min(due, at) }
+  due
+}
+
 // Returns the final answer, or none while the caller is waiting.
 pub fn Call.answer(self) -> Answer? { @board.answer }
 
@@ -90,8 +105,25 @@ pub fn Call.branch(self, destination: Str) -> read Branch? {
 
 fn Call.catch_up(edit self) {
   if @board.answer is not none { return }
-  for target in @plan.targets { @board.invite(target.destination) }
-  if @board.roster.ringing == 0 and @board.roster.waiting == 0 {
-    @board.finish(best_refusal(@branches()), :refused_elsewhere)
+  if not @is_out_of_time() { @run_schedule() }
+  if @is_out_of_time() or @board.is_exhausted() {
+    @board.finish(best_refusal(@branches()), cause: :timed_out)
+  }
+}
+
+fn Call.is_out_of_time(self) -> Bool { @board.now >= @plan.give_up_after }
+
+fn Call.run_schedule(edit self) {
+  now = @board.now
+  for destination in @schedule.take_timed_out(now) { @board.cancel(destination, :timed_out) }
+  if @board.has_fallen_silent() and not @plan.keep_delays { @schedule.bring_forward(now) }
+  for destination in @schedule.take_started(now) { @invite(destination) }
+  @schedule.drop_stale(@board)
+}
+
+// Invites a destination and starts its timer, if it's still waiting.
+fn Call.invite(edit self, destination: Str) {
+  if @board.invite(destination) and @board.roster.branches[destination].ring_for is some(limit) {
+    @schedule.add_timeout(destination, @board.now + limit)
   }
 }

@@ -1,6 +1,7 @@
 // A call's branches, with counts that save a search through them after every report.
 
 import ./history { Branch, Entry, Status }
+import ./plans { TimeLimit }
 
 pub type Roster {
   pub readonly branches: Map<Text, Branch> = Map(),
@@ -11,9 +12,9 @@ pub type Roster {
 pub fn Roster.new() -> Roster { Roster {} }
 
 // Adds a branch that waits to be invited, unless the destination has one already.
-pub fn Roster.add(edit self, destination: Str) {
+pub fn Roster.add(edit self, destination: Str, ring_for: TimeLimit?) {
   if @branches.has(destination) { return }
-  @branches[destination] = Branch { destination }
+  @branches[destination] = Branch { destination, ring_for }
   @waiting += 1
 }
 

@@ -3,6 +3,7 @@
 
 import ./history { Entry, Event, Status }
 import ./messages { Acceptance, Action, Answer, CancelCause }
+import ./plans { TimeLimit }
 import ./refusals { Refusal }
 import ./roster { Roster }
 
@@ -23,6 +24,14 @@ pub fn Switchboard.was_invited(self, destination: Str) -> Bool {
   @status(destination) is some(status) and status is not :waiting and status is not :skipped
 }
 
+// Whether somebody has been invited, and nobody is ringing any more.
+pub fn Switchboard.has_fallen_silent(self) -> Bool {
+  @roster.ringing == 0 and @roster.waiting < @roster.branches.size
+}
+
+// Whether every branch has ended.
+pub fn Switchboard.is_exhausted(self) -> Bool { @roster.ringing == 0 and @roster.waiting == 0 }
+
 // Reports may be stamped by several tasks and arrive out of order, so time never moves back.
 pub fn Switchboard.set_time(edit self, now: Duration) { @now = max(@now, now) }
 
@@ -30,10 +39,10 @@ pub fn Switchboard.set_time(edit self, now: Duration) { @now = max(@now, now) }
 pub fn Switchboard.take_actions(edit self) -> List<Action> { replace(edit @outbox, []) }
 
 // Adds a branch that waits to be invited, unless the destination has one already.
-pub fn Switchboard.add(edit self, destination: Str) {
+pub fn Switchboard.add(edit self, destination: Str, ring_for: TimeLimit?) {
   require @answer is none
 
-  @roster.add(destination)
+  @roster.add(destination, ring_for)
 }
 
 pub fn Switchboard.record(edit self, destination: Str, take event: Event) {
@@ -42,12 +51,13 @@ pub fn Switchboard.record(edit self, destination: Str, take event: Event) {
   @roster.record(destination, Entry { at: @now, event })
 }
 
-// Invites a destination, if it's still waiting.
-pub fn Switchboard.invite(edit self, destination: Str) {
-  if @status(destination) != :waiting { return }
+// Invites a destination, if it's still waiting, and returns whether it was.
+pub fn Switchboard.invite(edit self, destination: Str) -> Bool {
+  if @status(destination) != :waiting { return false }
   @roster.set_status(destination, :ringing)
   @outbox.push(:invite(destination))
   @record(destination, :invited)
+  true
 }
 
 // Withdraws an invitation, if it's still ringing.

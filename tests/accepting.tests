@@ -3,7 +3,7 @@ import ./helpers { history_of, picked_up, ring_all }
 
 test "each destination is invited once, even if the plan repeats it" {
   targets = ["desk", "phone", "desk"].map(destination => Target { destination })
-  var call = Call.new(Plan { targets })
+  var call = Call.new(Plan { targets, give_up_after: 1m })
   expect call.advance(0s) == [:invite("desk"), :invite("phone")]
   expect call.advance(1s) == []
 }
@@ -50,14 +50,14 @@ test "a caller who leaves is answered once, and whoever picks up is hung up" {
 }
 
 test "a caller who leaves before the start rings nobody" {
-  var call = Call.new(Plan { targets: [Target { destination: "desk" }] })
+  var call = Call.new(Plan { targets: [Target { destination: "desk" }], give_up_after: 1m })
   expect call.abandon(0s) == [:answer(:abandoned)]
   expect call.advance(0s) == []
   expect history_of(call, "desk") == [(0s, :skipped)]
 }
 
 test "a report from a destination that wasn't invited is rejected" {
-  var call = Call.new(Plan { targets: [Target { destination: "desk" }] })
+  var call = Call.new(Plan { targets: [Target { destination: "desk" }], give_up_after: 1m })
   expect call.report(9s, each("desk", "stranger"), :accepted("1")) fails NotInvited { .. }
   expect call.advance(0s) == [:invite("desk")]
   expect history_of(call, "desk") == [(0s, :invited)]

@@ -3,11 +3,15 @@ import ringing { Acceptance, Call, Event, Plan, Refusal, Target }
 pub const busy = Refusal { reason: :busy }
 pub const declined = Refusal { reason: :declined }
 
-// Returns a call that has just invited all of these destinations.
-pub fn ring_all(destinations: [Str]) -> Call {
-  var call = Call.new(Plan { targets: destinations.map(destination => Target { destination }) })
+// Returns a call that has just invited the targets that have no delay, and gives up after a minute.
+pub fn start(take targets: List<Target>, keep_delays: Bool = false) -> Call {
+  var call = Call.new(Plan { targets, give_up_after: 1m, keep_delays })
   _ = call.advance(0s)
   call
+}
+
+pub fn ring_all(destinations: [Str]) -> Call {
+  start(destinations.map(destination => Target { destination }))
 }
 
 pub fn picked_up(destination: Str, session: Str = "1") -> Acceptance {

@@ -72,7 +72,8 @@ test "a destination's first refusal stands, but it may still accept" {
 }
 
 test "an empty plan is answered at once" {
-  var call = Call.new(Plan { targets: [] })
+  var call = Call.new(Plan { targets: [], give_up_after: 1m })
+  expect call.next_due() == 0s
   expect call.advance(0s) == [:answer(:nobody_invited)]
   expect call.advance(1s) == []
 }

@@ -1,0 +1,68 @@
+// Keeps track of when destinations should start and stop ringing.
+
+import ./plans { Target }
+import ./switchboard { Switchboard }
+
+type Timeout { at: Duration, destination: Text }
+
+Timeout is Ordered
+
+pub type Schedule {
+  // The next one is last.
+  upcoming: List<Target>,
+  // How much sooner than planned the upcoming targets start.
+  brought_forward: Duration = 0s,
+  timeouts: Heap<Timeout> = Heap(),
+}
+
+pub fn Schedule.new(soonest_first: [Target]) -> Schedule {
+  Schedule { upcoming: soonest_first.reversed() }
+}
+
+pub fn Schedule.add_timeout(edit self, destination: Str, at: Duration) {
+  @timeouts.push(Timeout { at, destination }, is_sooner)
+}
+
+// Removes and returns the destinations whose turn has come.
+pub fn Schedule.take_started(edit self, now: Duration) -> List<Text> {
+  var started = List<Text>()
+  while @next_start() is some(at) and at <= now and @upcoming.pop() is some(target) {
+    started.push(target.destination)
+  }
+
+  started
+}
+
+// Removes and returns the destinations whose time to ring is up.
+pub fn Schedule.take_timed_out(edit self, now: Duration) -> List<Text> {
+  var timed_out = List<Text>()
+  while @next_timeout() is some(at) and at <= now and @timeouts.pop(is_sooner) is some(timeout) {
+    timed_out.push(timeout.destination)
+  }
+
+  timed_out
+}
+
+// Makes the next stage due, and keeps the gaps between it and the later ones.
+pub fn Schedule.bring_forward(edit self, now: Duration) {
+  if @next_start() is some(at) and at > now { @brought_forward += at - now }
+}
+
+// Forgets the soonest starts and timeouts until it comes to ones that still have something to do.
+pub fn Schedule.drop_stale(edit self, board: Switchboard) {
+  while @upcoming.last() is some(next) and board.status(next.destination) != :waiting {
+    _ = @upcoming.pop()
+  }
+
+  while @timeouts.peek() is some(next) and board.status(next.destination) != :ringing {
+    _ = @timeouts.pop(is_sooner)
+  }
+}
+
+pub fn Schedule.next_start(self) -> Duration? {
+  @upcoming.last().map(target => target.delay - @brought_forward)
+}
+
+pub fn Schedule.next_timeout(self) -> Duration? { @timeouts.peek()?.at }
+
+fn is_sooner(a: Timeout, b: Timeout) -> Bool { a < b }
