@@ -18,6 +18,8 @@ pub type Status =
   | skipped
   // It has been invited, whether or not it has reported any progress.
   | ringing
+  | redirected
+  // It refused, or its redirect led nowhere.
   | refused(Refusal)
   | canceled(CancelCause)
   | won
@@ -27,11 +29,17 @@ pub type Status =
 pub data Entry { at: Duration, event: Event }
 
 pub type Event =
+  // This comes just before `invited`, and names the destination whose redirect led here.
+  | forwarded_from(Text)
   | invited
   | skipped
   // Every report is kept, even one that changed nothing.
   | reported(Report)
+  | forwarded_to(Text, Forward)
   | canceled(CancelCause)
   // These two name a session.
   | won(Text)
   | hung_up(Text)
+
+// What became of one destination that a redirect named.
+pub type Forward = invited | already_invited | looped | over_limit

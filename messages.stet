@@ -9,6 +9,8 @@ pub type Report =
   // The text names the session that accepting opened. It tells a repeated message from a second
   // device that picked up at the same destination.
   | accepted(Text)
+  // This ends the destination's branch, and names others to ring in its place.
+  | redirected(List<Text>)
   // This ends only the destination's own branch.
   | refused(Refusal)
   // This ends the whole call.

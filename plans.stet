@@ -19,4 +19,7 @@ pub data Plan {
   give_up_after: TimeLimit,
   // Whether a stage waits out its delay even when the earlier ones have all stopped ringing.
   keep_delays: Bool = false,
+  // How many destinations from outside the plan its redirects may add, in all. Set it if you don't
+  // trust the destinations, since one could otherwise make up new ones until the deadline.
+  max_unplanned: Size? = none,
 }

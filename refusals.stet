@@ -12,9 +12,11 @@ pub table Reason    | rank: Int {
   unavailable       | 6
   // Something broke on the way, which may pass.
   failed            | 7
+  forwarding_loop   | 8
+  forwarding_limit  | 9
   // Trying again won't help.
-  forbidden         | 8
-  not_found         | 9
+  forbidden         | 10
+  not_found         | 11
 }
 
 // The detail is passed to the caller untouched. It can hold a status code, a challenge or a note.

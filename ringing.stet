@@ -6,6 +6,7 @@
 pub module
 
 import ./choosing { best_refusal }
+import ./forwarding { Redirects, dead_end }
 import ./history
 import ./messages
 import ./plans
@@ -30,6 +31,7 @@ pub type Branch = history.Branch
 pub type Status = history.Status
 pub type Entry = history.Entry
 pub type Event = history.Event
+pub type Forward = history.Forward
 
 // A report came from a destination that this call hasn't invited.
 pub data NotInvited { destination: Text }
@@ -39,7 +41,13 @@ NotInvited is Shown {
 }
 
 // One invitation and all of its branches. It's unique because a copy would answer the caller again.
-pub unique type Call { plan: Plan, board: Switchboard, schedule: Schedule }
+pub unique type Call {
+  plan: Plan,
+  board: Switchboard,
+  schedule: Schedule,
+  redirects: Redirects = Redirects.new(),
+  unplanned: Size = 0,
+}
 
 // Nobody is invited until the first `advance`.
 pub fn Call.new(take plan: Plan) -> Call {
@@ -67,6 +75,7 @@ pub fn Call.report(edit self, now: Duration, from: Str, report: Report) -> List<
   match report {
     :progress(_) => {}
     :accepted(session) => @board.accept(Acceptance { destination: from, session })
+    :redirected(targets) => @redirect(from, targets)
     :refused(refusal) => @board.refuse(from, refusal)
     :refused_for_everyone(refusal) => @board.refuse_for_everyone(from, refusal)
   }
@@ -101,6 +110,42 @@ pub fn Call.branches(self) -> List<Branch> { @board.roster.branches.values() }
 
 pub fn Call.branch(self, destination: Str) -> read Branch? {
   @board.roster.branches.get(destination)
+}
+
+fn Call.redirect(edit self, from: Str, targets: [Text]) {
+  if @board.status(from) != :ringing { return }
+  if @is_out_of_time() {
+    @board.refuse(from, Refusal { reason: :no_answer })
+    return
+  }
+
+  loops = @redirects.loops(from, targets)
+  var forwards = List<Forward>()
+  for target in targets {
+    forward = if loops.has(target) { Forward.looped } else { @forward(from, target) }
+    if forward is not :over_limit { @redirects.add(from, target) }
+    @board.record(from, :forwarded_to(target, forward))
+    forwards.push(forward)
+  }
+
+  match dead_end(forwards) {
+    some(reason) => @board.refuse(from, Refusal { reason })
+    none => @board.hand_over(from)
+  }
+}
+
+// Invites one target of a redirect at once, even if the plan has it in a later stage.
+fn Call.forward(edit self, from: Str, target: Str) -> Forward {
+  if @board.was_invited(target) { return :already_invited }
+  if @board.status(target) is none {
+    if @plan.max_unplanned is some(limit) and @unplanned >= limit { return :over_limit }
+    @unplanned += 1
+    @board.add(target, @board.roster.branches[from].ring_for)
+  }
+
+  @board.record(target, :forwarded_from(from))
+  @invite(target)
+  :invited
 }
 
 fn Call.catch_up(edit self) {

@@ -79,6 +79,11 @@ pub fn Switchboard.refuse(edit self, destination: Str, refusal: Refusal) {
   if @status(destination) == :ringing { @roster.set_status(destination, :refused(refusal)) }
 }
 
+// Ends a branch that others carry on for, if it's still ringing.
+pub fn Switchboard.hand_over(edit self, destination: Str) {
+  if @status(destination) == :ringing { @roster.set_status(destination, :redirected) }
+}
+
 pub fn Switchboard.refuse_for_everyone(edit self, destination: Str, refusal: Refusal) {
   require @was_invited(destination)
 

@@ -32,6 +32,8 @@ const most_useful_first: List<Reason> = [
   :no_answer,
   :unavailable,
   :failed,
+  :forwarding_loop,
+  :forwarding_limit,
   :forbidden,
   :not_found,
 ]

@@ -1,0 +1,48 @@
+// Remembers who has redirected to whom, in order to find forwarding loops.
+//
+// Following each branch's chain of parents wouldn't do. Two destinations that are rung side by side
+// and redirect to each other form a loop, though neither is the other's parent.
+
+import ./history { Forward }
+import ./refusals { Reason }
+
+pub type Redirects { senders_to: Map<Text, List<Text>> = Map(), senders: Set<Text> = Set() }
+
+pub fn Redirects.new() -> Redirects { Redirects {} }
+
+pub fn Redirects.add(edit self, from: Str, to: Str) {
+  @senders.add(from)
+  @senders_to.get_or_insert(to, []).push(from)
+}
+
+// Returns the targets that lead back to `from`, so that redirecting to them would close a loop.
+pub fn Redirects.loops(self, from: Str, targets: [Text]) -> Set<Text> {
+  // A target that has never redirected leads nowhere, so most redirects need no search.
+  upstream = if targets.any(target => @senders.has(target)) {
+    @upstream_of(from)
+  } else {
+    Set<Text>()
+  }
+
+  Set.of(targets.filter(target => target == from or upstream.has(target)))
+}
+
+// Returns every destination whose redirects lead to this one, by any number of steps.
+fn Redirects.upstream_of(self, destination: Str) -> Set<Text> {
+  var found = Set<Text>(), to_visit: List<Text> = [destination]
+  while to_visit.pop() is some(next) {
+    senders = @senders_to.get(next) else continue
+    for sender in senders {
+      if found.add(sender) { to_visit.push(sender) }
+    }
+  }
+
+  found
+}
+
+// Returns why a redirect led nowhere, or none if another branch carries on for it.
+pub fn dead_end(forwards: [Forward]) -> Reason? {
+  if forwards.has(:invited) or forwards.has(:already_invited) { return none }
+  if forwards.has(:looped) { return :forwarding_loop }
+  if forwards.has(:over_limit) { :forwarding_limit } else { :not_found }
+}
