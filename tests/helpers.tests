@@ -1,7 +1,21 @@
-import ringing { Acceptance, Call, Event, Plan, Refusal, Target }
+import ringing { Acceptance, Call, Event, Plan, Reason, Refusal, Target }
 
 pub const busy = Refusal { reason: :busy }
 pub const declined = Refusal { reason: :declined }
+
+pub const most_useful_first: List<Reason> = [
+  :needs_credentials,
+  :unsupported,
+  :busy,
+  :declined,
+  :no_answer,
+  :unavailable,
+  :failed,
+  :forwarding_loop,
+  :forwarding_limit,
+  :forbidden,
+  :not_found,
+]
 
 // Returns a call that has just invited the targets that have no delay, and gives up after a minute.
 pub fn start(take targets: List<Target>, keep_delays: Bool = false) -> Call {

@@ -1,5 +1,5 @@
 import ringing { Call, Plan, Reason, Refusal }
-import ./helpers { busy, declined, picked_up, ring_all }
+import ./helpers { busy, declined, most_useful_first, picked_up, ring_all }
 
 test "an ordinary refusal leaves the others ringing" {
   var call = ring_all(["desk", "phone"])
@@ -23,20 +23,6 @@ test "no refusal undoes an acceptance" {
   expect call.answer() == :accepted(picked_up("desk"))
   expect call.branches().map(branch => branch.status) == [:won, :canceled(:accepted_elsewhere)]
 }
-
-const most_useful_first: List<Reason> = [
-  :needs_credentials,
-  :unsupported,
-  :busy,
-  :declined,
-  :no_answer,
-  :unavailable,
-  :failed,
-  :forwarding_loop,
-  :forwarding_limit,
-  :forbidden,
-  :not_found,
-]
 
 test "the caller hears the more useful of any two refusals, whichever came first" {
   expect most_useful_first.size == Reason.all.size

@@ -1,0 +1,185 @@
+// A slow, plain version of a call. It shares the package's types, and none of its code.
+
+import ringing { Acceptance, Action, Answer, CancelCause, Plan, Reason, Refusal, Report }
+import ./helpers { most_useful_first }
+
+type Phase = waiting(Duration) | ringing(Duration) | over(Refusal?)
+
+type Line { name: Text, ring_for: Duration?, phase: Phase, sent_to: List<Text> = [] }
+
+pub type Model {
+  plan: Plan,
+  lines: List<Line> = [],
+  now: Duration = 0s,
+  added: Int = 0,
+  pub answer: Answer? = none,
+  pub actions: List<Action> = [],
+}
+
+const no_answer = Refusal { reason: :no_answer }
+
+pub fn Model.new(plan: Plan) -> Model {
+  var model = Model { plan }
+  for target in plan.targets.sorted_by(target => target.delay) {
+    if model.find(target.destination) is not none { continue }
+    model.lines.push(Line {
+      name: target.destination,
+      ring_for: target.ring_for,
+      phase: :waiting(target.delay),
+    })
+  }
+
+  model
+}
+
+pub fn Model.next_due(self) -> Duration? {
+  if @answer is not none { return none }
+  if @lines.is_empty() { return @now }
+  var times = @lines.filter_map(line => line.due())
+  times.push(@plan.give_up_after)
+  times.min()
+}
+
+pub fn Model.advance(edit self, now: Duration) {
+  @now = max(@now, now)
+  if @answer is not none { return }
+  if @now >= @plan.give_up_after { return @give_up() }
+
+  for line in @lines.sorted_by(line => (line.due() else 0s, line.name[..])) {
+    if line.phase is :ringing(_) and line.due() is some(at) and at <= @now {
+      @actions.push(:cancel(line.name, :timed_out))
+      @set_phase(line.name, :over(no_answer))
+    }
+  }
+
+  is_silent = not @actions.is_empty() and not @lines.any(line => line.phase is :ringing(_))
+  if is_silent
+      and not @plan.keep_delays
+      and @lines.filter_map(line => line.due()).min() is some(next) {
+    saved = max(next - @now, 0s)
+    for edit line in @lines {
+      if line.phase is :waiting(at) { line.phase = :waiting(at - saved) }
+    }
+  }
+
+  for line in copy @lines {
+    if line.phase is :waiting(at) and at <= @now { @invite(line.name) }
+  }
+
+  if @lines.all(line => line.phase is :over(_)) { @give_up() }
+}
+
+pub fn Model.report(edit self, now: Duration, from: Str, report: Report) {
+  @now = max(@now, now)
+  is_ringing = @find(from)?.phase is some(:ringing(_))
+  match report {
+    :accepted(session) => {
+      acceptance = Acceptance { destination: from, session }
+      if @answer is none {
+        @set_phase(from, :over(none))
+        @end(:accepted(acceptance), :accepted_elsewhere)
+      }
+
+      if @answer != :accepted(acceptance) { @actions.push(:hang_up(acceptance)) }
+    }
+    :refused_for_everyone(refusal) => {
+      @set_phase(from, :over(none))
+      @end(:refused_for_everyone(from, refusal), :refused_elsewhere)
+    }
+    :refused(refusal) if is_ringing => @set_phase(from, :over(refusal))
+    :redirected(targets) if is_ringing => {
+      refusal = @follow(from, targets).map(reason => Refusal { reason })
+      @set_phase(from, :over(refusal))
+    }
+    else => {}
+  }
+
+  @advance(now)
+}
+
+pub fn Model.end(edit self, answer: Answer, cause: CancelCause) {
+  if @answer is not none { return }
+  for edit line in @lines {
+    if line.phase is :ringing(_) { @actions.push(:cancel(line.name, cause)) }
+    line.phase = :over(none)
+  }
+
+  @answer = answer
+  @actions.push(:answer(answer))
+}
+
+// Returns why the redirect led nowhere, if it did.
+fn Model.follow(edit self, from: Str, targets: [Text]) -> Reason? {
+  if @now >= @plan.give_up_after { return :no_answer }
+  if targets.is_empty() { return :not_found }
+
+  onward = targets.filter(target => not @leads_to(target, from))
+  for name in onward {
+    if @find(name) is none and @plan.max_unplanned != Size(@added) {
+      @added += 1
+      @lines.push(Line { name, ring_for: @find(from)?.ring_for, phase: :waiting(@now) })
+    }
+
+    if @find(name)?.phase is some(:waiting(_)) { @invite(name) }
+  }
+
+  for edit line in @lines {
+    if line.name == from { line.sent_to = targets }
+  }
+
+  if onward.any(name => @find(name) is not none) { return none }
+  if onward.size < targets.size { :forwarding_loop } else { :forwarding_limit }
+}
+
+fn Model.leads_to(self, start: Str, goal: Str) -> Bool {
+  var reached = Set<Text>()
+  reached.add(start)
+  for _ in @lines {
+    for line in @lines {
+      if reached.has(line.name) { reached.extend(line.sent_to) }
+    }
+  }
+
+  reached.has(goal)
+}
+
+fn Model.give_up(edit self) {
+  for reason in most_useful_first {
+    for line in copy @lines {
+      if line.refusal() is some(refusal) and refusal.reason == reason {
+        return @end(:refused(line.name, refusal), :timed_out)
+      }
+    }
+  }
+
+  @end(:nobody_invited, :timed_out)
+}
+
+fn Model.invite(edit self, name: Str) {
+  @actions.push(:invite(name))
+  @set_phase(name, :ringing(@now))
+}
+
+fn Model.find(self, name: Str) -> Line? { @lines.first_where(line => line.name == name) }
+
+fn Model.set_phase(edit self, name: Str, phase: Phase) {
+  for edit line in @lines {
+    if line.name == name { line.phase = phase }
+  }
+}
+
+fn Line.due(self) -> Duration? {
+  match @phase {
+    :waiting(until) => until
+    :ringing(since) => since + try @ring_for
+    :over(_) => none
+  }
+}
+
+fn Line.refusal(self) -> Refusal? {
+  match @phase {
+    :waiting(_) => none
+    :ringing(_) => no_answer
+    :over(refusal) => refusal
+  }
+}
