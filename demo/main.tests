@@ -1,0 +1,22 @@
+import system { FakeLog, FakeStdout }
+
+test "the demo finds the loop, connects Bo and hangs up Ann" {
+  var stdout = FakeStdout.new()
+  code = with Console = edit stdout, Log = FakeLog.new() { main() }
+  expect code == 0
+
+  output = stdout.out.utf8_lossy()
+  expect output.contains("phone: looped")
+  expect output.lines().filter(line => line.contains("->")) == [
+    "    0s  -> invite desk",
+    "   10s  -> invite phone",
+    "   11s  -> invite home",
+    "   11s  -> invite car",
+    "   15s  -> cancel desk (timed_out)",
+    "   17s  -> invite ann",
+    "   17s  -> invite bo",
+    "   21s  -> cancel ann (accepted_elsewhere)",
+    "   21s  -> connect the caller to bo on headset",
+    " 21.1s  -> hang up ann on laptop",
+  ]
+}

@@ -1,0 +1,46 @@
+// Runs calls that are far larger than generated tests reach. It takes minutes, and not seconds, if
+// handling a report means looking at every branch.
+
+import ringing { Call, Plan, Reason, Refusal, Target }
+
+const size = 100_000
+
+fn main() {
+  everyone_refuses()
+  everyone_times_out_in_turn()
+  a_long_chain_loops()
+}
+
+fn everyone_refuses() {
+  targets = List.filled_by(size, n => Target { destination: "{n}" })
+  var call = Call.new(Plan { targets, give_up_after: 1m })
+  if call.advance(0s).size != size { panic("somebody wasn't invited") }
+  for n in 0..size {
+    reason: Reason = if n == size / 2 { :busy } else { :unavailable }
+    _ = call.report(1s, "{n}", :refused(Refusal { reason }))
+  }
+
+  check_answer(call, "{size / 2}", :busy)
+}
+
+fn everyone_times_out_in_turn() {
+  targets = List.filled_by(size, n => Target { destination: "{n}", delay: n * 2s, ring_for: 3s })
+  var call = Call.new(Plan { targets, give_up_after: size * 3s }), actions = 0
+  while call.next_due() is some(due) { actions += call.advance(due).size }
+  if actions != 2 * size + 1 { panic("somebody wasn't invited and then canceled") }
+  check_answer(call, "0", :no_answer)
+}
+
+fn a_long_chain_loops() {
+  var call = Call.new(Plan { targets: [Target { destination: "0" }], give_up_after: 1m })
+  _ = call.advance(0s)
+  for n in 0..size {
+    _ = call.report(1s, "{n}", :redirected(["{(n + 1) % size}"]))
+  }
+
+  check_answer(call, "{size - 1}", :forwarding_loop)
+}
+
+fn check_answer(call: Call, by: Str, reason: Reason) {
+  if call.answer() != :refused(by, Refusal { reason }) { panic("the caller got the wrong answer") }
+}
