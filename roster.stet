@@ -8,6 +8,9 @@ pub type Roster {
   pub readonly waiting: Size = 0,
   pub readonly ringing: Size = 0,
 }
+  claim @waiting == @branches.values().count(branch => branch.status is :waiting)
+  claim @ringing == @branches.values().count(branch => branch.status is :ringing)
+  claim every destination, branch in @branches { branch.destination == destination }
 
 pub fn Roster.new() -> Roster { Roster {} }
 

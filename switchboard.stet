@@ -11,7 +11,39 @@ pub type Switchboard {
   pub readonly now: Duration = 0s,
   pub readonly roster: Roster = Roster.new(),
   pub readonly answer: Answer? = none,
-  outbox: List<Action> = [],
+  pub readonly outbox: List<Action> = [],
+  pub readonly taken: ProofOnly<List<Action>> = proof_only([]),
+}
+  // The caller is sent the final answer once, and no other.
+  claim @issued().count(action => action is :answer(_)) == if @answer is none { 0 } else { 1 }
+  claim every action in @issued() {
+    if action is :answer(answer) { @answer == answer }
+  }
+
+  // No destination is invited twice.
+  claim every destination: Text {
+    invitations(@issued(), destination) == if @was_invited(destination) { 1 } else { 0 }
+  }
+
+  // Only an acceptance that has lost is hung up.
+  claim every action in @issued() {
+    if action is :hang_up(loser) { @answer is not none and @answer != :accepted(loser) }
+  }
+
+  // Once the caller has an answer, nobody is left ringing or waiting.
+  claim if @answer is not none {
+    every destination: Text { not @is_open(destination) }
+  }
+
+// Every action so far, in order.
+pub spec fn Switchboard.issued(self) -> [Action] { @taken + @outbox }
+
+pub spec fn Switchboard.is_open(self, destination: Str) -> Bool {
+  @status(destination) is some(:waiting | :ringing)
+}
+
+pub spec fn invitations(actions: [Action], destination: Str) -> Int {
+  actions.count(action => action is :invite(invited) and invited == destination)
 }
 
 pub fn Switchboard.new() -> Switchboard { Switchboard {} }
@@ -36,7 +68,10 @@ pub fn Switchboard.is_exhausted(self) -> Bool { @roster.ringing == 0 and @roster
 pub fn Switchboard.set_time(edit self, now: Duration) { @now = max(@now, now) }
 
 // Returns the actions that were issued since this was last called.
-pub fn Switchboard.take_actions(edit self) -> List<Action> { replace(edit @outbox, []) }
+pub fn Switchboard.take_actions(edit self) -> List<Action> {
+  @taken = proof_only(@taken + @outbox)
+  replace(edit @outbox, [])
+}
 
 // Adds a branch that waits to be invited, unless the destination has one already.
 pub fn Switchboard.add(edit self, destination: Str, ring_for: TimeLimit?) {
@@ -113,7 +148,12 @@ pub fn Switchboard.accept(edit self, acceptance: Acceptance) {
 pub fn Switchboard.finish(edit self, answer: Answer, cause: CancelCause) {
   require @answer is none
 
-  for destination in @roster.branches.keys() {
+  destinations = @roster.branches.keys()
+  for at, destination in destinations {
+    invariant every other: Text {
+      if @is_open(other) { destinations[at..].has(other) }
+    }
+
     @cancel(destination, cause)
     @skip(destination)
   }
