@@ -12,7 +12,7 @@ import ./messages
 import ./plans
 import ./refusals
 import ./schedule { Schedule }
-import ./switchboard { Switchboard }
+import ./switchboard { Switchboard, invites_nobody }
 
 pub type Plan = plans.Plan
 pub type Target = plans.Target
@@ -51,6 +51,8 @@ pub unique type Call {
 
 // Nobody is invited until the first `advance`.
 pub fn Call.new(take plan: Plan) -> Call {
+  claim result.has_returned([]) and result.answer() is none
+
   soonest_first = plan.targets.sorted_by(target => target.delay)
   var board = Switchboard.new()
   for target in soonest_first { board.add(target.destination, target.ring_for) }
@@ -59,6 +61,10 @@ pub fn Call.new(take plan: Plan) -> Call {
 
 // Does whatever has come due by `now`.
 pub fn Call.advance(edit self, now: Duration) -> List<Action> {
+  claim @has_returned(old @board.taken + result)
+  claim if now >= @plan.give_up_after { @answer() is not none }
+  claim if (old self).answer() is not none { invites_nobody(old @board, @board) }
+
   @board.set_time(now)
   @catch_up()
   @board.take_actions()
@@ -68,6 +74,29 @@ pub fn Call.advance(edit self, now: Duration) -> List<Action> {
 // reports on after the final answer, so that a late acceptance is hung up.
 pub fn Call.report(edit self, now: Duration, from: Str, report: Report) -> List<Action>
     fails NotInvited {
+  spec earlier = (old self).answer()
+
+  claim fails == not (old @board).issued().has(:invite(from))
+  claim if fails { identical(self, old self) } else { @has_returned(old @board.taken + result) }
+  claim if succeeds and now >= @plan.give_up_after { @answer() is not none }
+
+  // The first acceptance wins, and any other is hung up.
+  claim if succeeds and report is :accepted(session) {
+    acceptance = Acceptance { destination: from, session }
+    if earlier is none {
+      @answer() == :accepted(acceptance)
+    } else {
+      earlier == :accepted(acceptance) or result.has(:hang_up(acceptance))
+    }
+  }
+
+  // A refusal for everyone is the final answer, and nobody is invited on the way to it.
+  claim if succeeds and earlier is none and report is :refused_for_everyone(refusal) {
+    @answer() == :refused_for_everyone(from, refusal) and invites_nobody(old @board, @board)
+  }
+
+  claim if earlier is not none { invites_nobody(old @board, @board) }
+
   if not @board.was_invited(from) { fail NotInvited { destination: from } }
 
   @board.set_time(now)
@@ -86,6 +115,9 @@ pub fn Call.report(edit self, now: Duration, from: Str, report: Report) -> List<
 
 // Ends the call because the caller has left. It does nothing if there's a final answer already.
 pub fn Call.abandon(edit self, now: Duration) -> List<Action> {
+  claim @has_returned(old @board.taken + result)
+  claim @answer() == ((old self).answer() else :abandoned) and invites_nobody(old @board, @board)
+
   @board.set_time(now)
   if @board.answer is none { @board.finish(:abandoned, cause: :abandoned) }
   @board.take_actions()
@@ -113,6 +145,8 @@ pub fn Call.branch(self, destination: Str) -> read Branch? {
 }
 
 fn Call.redirect(edit self, from: Str, targets: [Text]) {
+  claim if old @board.answer is not none { identical(self, old self) }
+
   if @board.status(from) != :ringing { return }
   if @is_out_of_time() {
     @board.refuse(from, Refusal { reason: :no_answer })
@@ -149,6 +183,9 @@ fn Call.forward(edit self, from: Str, target: Str) -> Forward {
 }
 
 fn Call.catch_up(edit self) {
+  claim if @is_out_of_time() { @board.answer is not none }
+  claim if old @board.answer is not none { identical(self, old self) }
+
   if @board.answer is not none { return }
   if not @is_out_of_time() { @run_schedule() }
   if @is_out_of_time() or @board.is_exhausted() {
@@ -172,3 +209,10 @@ fn Call.invite(edit self, destination: Str) {
     @schedule.add_timeout(destination, @board.now + limit)
   }
 }
+
+// Whether these are all the actions that the call has issued, and its user has been given each one.
+pub spec fn Call.has_returned(self, actions: [Action]) -> Bool {
+  @board.taken == actions and @board.outbox.is_empty()
+}
+
+pub spec fn Call.deadline(self) -> Duration { @plan.give_up_after }

@@ -46,6 +46,12 @@ pub spec fn invitations(actions: [Action], destination: Str) -> Int {
   actions.count(action => action is :invite(invited) and invited == destination)
 }
 
+pub spec fn invites_nobody(before: Switchboard, after: Switchboard) -> Bool {
+  every destination: Text {
+    after.was_invited(destination) == before.was_invited(destination)
+  }
+}
+
 pub fn Switchboard.new() -> Switchboard { Switchboard {} }
 
 pub fn Switchboard.status(self, destination: Str) -> Status? {
@@ -121,6 +127,8 @@ pub fn Switchboard.hand_over(edit self, destination: Str) {
 
 pub fn Switchboard.refuse_for_everyone(edit self, destination: Str, refusal: Refusal) {
   require @was_invited(destination)
+  claim @answer == (old @answer else :refused_for_everyone(destination, refusal))
+  claim invites_nobody(old self, self)
 
   if @answer is not none { return }
   @roster.set_status(destination, :refused(refusal))
@@ -131,6 +139,8 @@ pub fn Switchboard.refuse_for_everyone(edit self, destination: Str, refusal: Ref
 // the winner's.
 pub fn Switchboard.accept(edit self, acceptance: Acceptance) {
   require @was_invited(acceptance.destination)
+  claim @answer == (old @answer else :accepted(acceptance)) and invites_nobody(old self, self)
+  claim @answer == :accepted(acceptance) or @outbox.has(:hang_up(acceptance))
 
   Acceptance { destination, session } = acceptance
   if @answer is none {
@@ -147,9 +157,11 @@ pub fn Switchboard.accept(edit self, acceptance: Acceptance) {
 // Stops every branch that's still ringing or waiting, and answers the caller.
 pub fn Switchboard.finish(edit self, answer: Answer, cause: CancelCause) {
   require @answer is none
+  claim @answer == answer and invites_nobody(old self, self)
 
   destinations = @roster.branches.keys()
   for at, destination in destinations {
+    invariant invites_nobody(old self, self)
     invariant every other: Text {
       if @is_open(other) { destinations[at..].has(other) }
     }

@@ -1,0 +1,48 @@
+// States the rules for a whole call, in terms of the actions that a user is handed. This file is
+// only here for its proofs.
+
+import ./ringing { Acceptance, Action, Call, Plan, Report }
+
+pub type Input = advance(Duration) | report(Duration, Text, Report) | abandon(Duration)
+
+// `accepted` has every acceptance that came from a destination that had been sent an invitation.
+pub data Transcript { sent: List<Action>, accepted: List<Acceptance> }
+
+// Gives a call any inputs at all, and then lets it reach its deadline.
+pub fn whole_call(plan: Plan, inputs: [Input]) -> Transcript {
+  // The caller gets exactly one final answer.
+  claim result.sent.count(action => action is :answer(_)) == 1
+
+  // Every acceptance is either given to the caller or hung up, and never both.
+  claim every acceptance in result.accepted {
+    result.sent.has(:answer(:accepted(acceptance))) != result.sent.has(:hang_up(acceptance))
+  }
+
+  // No destination is invited twice.
+  claim every destination: Text {
+    result.sent.count(action => action is :invite(invited) and invited == destination) <= 1
+  }
+
+  var call = Call.new(plan), sent = List<Action>(), accepted = List<Acceptance>()
+  for input in inputs {
+    invariant call.has_returned(sent) and call.deadline() == plan.give_up_after
+    invariant every acceptance in accepted {
+      sent.has(:answer(:accepted(acceptance))) or sent.has(:hang_up(acceptance))
+    }
+
+    match input {
+      :advance(now) => sent += call.advance(now)
+      :abandon(now) => sent += call.abandon(now)
+      :report(now, from, report) => {
+        if report is :accepted(session) and sent.has(:invite(from)) {
+          accepted.push(Acceptance { destination: from, session })
+        }
+
+        sent += call.report(now, from, report) catch _ { continue }
+      }
+    }
+  }
+
+  sent += call.advance(plan.give_up_after)
+  Transcript { sent, accepted }
+}
