@@ -7,6 +7,20 @@ import ./refusals { Refusal }
 // Answers with the most useful refusal. A tie goes to the earlier branch, so that it isn't decided
 // by who happened to reply first.
 pub fn best_refusal(branches: [Branch]) -> Answer {
+  claim match result {
+    :refused(by, best) => branches.any(branch => branch.destination == by and offers(branch, best))
+    :nobody_invited => true
+    else => false
+  }
+
+  claim every branch in branches {
+    every other: Refusal {
+      if offers(branch, other) {
+        result is :refused(_, best) and best.reason.rank <= other.reason.rank
+      }
+    }
+  }
+
   var best = Answer.nobody_invited
   for branch in branches {
     refusal = refusal_of(branch.status) else continue
@@ -24,4 +38,10 @@ fn refusal_of(status: Status) -> Refusal? {
     :ringing | :canceled(:timed_out) => Refusal { reason: :no_answer }
     else => none
   }
+}
+
+// A branch offers the refusal that it ended with, or `no_answer` if it said nothing in time.
+pub spec fn offers(branch: Branch, refusal: Refusal) -> Bool {
+  is_silent = branch.status is :ringing | :canceled(:timed_out)
+  branch.status == :refused(refusal) or (is_silent and refusal == Refusal { reason: :no_answer })
 }

@@ -12,7 +12,7 @@ import ./messages
 import ./plans
 import ./refusals
 import ./schedule { Schedule }
-import ./switchboard { Switchboard, invites_nobody }
+import ./switchboard { Switchboard, ends_no_branch, invites_nobody }
 
 pub type Plan = plans.Plan
 pub type Target = plans.Target
@@ -93,6 +93,15 @@ pub fn Call.report(edit self, now: Duration, from: Str, report: Report) -> List<
   // A refusal for everyone is the final answer, and nobody is invited on the way to it.
   claim if succeeds and earlier is none and report is :refused_for_everyone(refusal) {
     @answer() == :refused_for_everyone(from, refusal) and invites_nobody(old @board, @board)
+  }
+
+  // Unless something else has come due, an ordinary refusal ends no branch but its own.
+  claim if report is :refused(_)
+      and (old self).next_due() is some(due)
+      and max(now, old @board.now) < due {
+    every other: Text {
+      if other != from and (old @board).is_open(other) { @board.is_open(other) }
+    }
   }
 
   claim if earlier is not none { invites_nobody(old @board, @board) }
@@ -184,6 +193,10 @@ fn Call.forward(edit self, from: Str, target: Str) -> Forward {
 
 fn Call.catch_up(edit self) {
   claim if @is_out_of_time() { @board.answer is not none }
+  claim if not @is_out_of_time() and not (old @schedule).has_timeout_by(@board.now) {
+    ends_no_branch(old @board, @board)
+  }
+
   claim if old @board.answer is not none { identical(self, old self) }
 
   if @board.answer is not none { return }
@@ -196,6 +209,8 @@ fn Call.catch_up(edit self) {
 fn Call.is_out_of_time(self) -> Bool { @board.now >= @plan.give_up_after }
 
 fn Call.run_schedule(edit self) {
+  claim if not (old @schedule).has_timeout_by(@board.now) { ends_no_branch(old @board, @board) }
+
   now = @board.now
   for destination in @schedule.take_timed_out(now) { @board.cancel(destination, :timed_out) }
   if @board.has_fallen_silent() and not @plan.keep_delays { @schedule.bring_forward(now) }

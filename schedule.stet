@@ -35,6 +35,8 @@ pub fn Schedule.take_started(edit self, now: Duration) -> List<Text> {
 
 // Removes and returns the destinations whose time to ring is up.
 pub fn Schedule.take_timed_out(edit self, now: Duration) -> List<Text> {
+  claim if not (old self).has_timeout_by(now) { result.is_empty() }
+
   var timed_out = List<Text>()
   while @next_timeout() is some(at) and at <= now and @timeouts.pop(is_sooner) is some(timeout) {
     timed_out.push(timeout.destination)
@@ -64,5 +66,9 @@ pub fn Schedule.next_start(self) -> Duration? {
 }
 
 pub fn Schedule.next_timeout(self) -> Duration? { @timeouts.peek()?.at }
+
+pub spec fn Schedule.has_timeout_by(self, now: Duration) -> Bool {
+  @next_timeout() is some(at) and at <= now
+}
 
 fn is_sooner(a: Timeout, b: Timeout) -> Bool { a < b }

@@ -52,6 +52,12 @@ pub spec fn invites_nobody(before: Switchboard, after: Switchboard) -> Bool {
   }
 }
 
+pub spec fn ends_no_branch(before: Switchboard, after: Switchboard) -> Bool {
+  every destination: Text {
+    if before.is_open(destination) { after.is_open(destination) }
+  }
+}
+
 pub fn Switchboard.new() -> Switchboard { Switchboard {} }
 
 pub fn Switchboard.status(self, destination: Str) -> Status? {
@@ -68,7 +74,13 @@ pub fn Switchboard.has_fallen_silent(self) -> Bool {
 }
 
 // Whether every branch has ended.
-pub fn Switchboard.is_exhausted(self) -> Bool { @roster.ringing == 0 and @roster.waiting == 0 }
+pub fn Switchboard.is_exhausted(self) -> Bool {
+  claim if result {
+    every destination: Text { not @is_open(destination) }
+  }
+
+  @roster.ringing == 0 and @roster.waiting == 0
+}
 
 // Reports may be stamped by several tasks and arrive out of order, so time never moves back.
 pub fn Switchboard.set_time(edit self, now: Duration) { @now = max(@now, now) }
