@@ -12,7 +12,7 @@ import ./messages
 import ./plans
 import ./refusals
 import ./schedule { Schedule }
-import ./switchboard { Switchboard, ends_no_branch, invites_nobody }
+import ./switchboard { Switchboard, cancels_all, ends_no_branch, invites_nobody }
 
 pub type Plan = plans.Plan
 pub type Target = plans.Target
@@ -62,7 +62,10 @@ pub fn Call.new(take plan: Plan) -> Call {
 // Does whatever has come due by `now`.
 pub fn Call.advance(edit self, now: Duration) -> List<Action> {
   claim @has_returned(old @board.taken + result)
-  claim if now >= @plan.give_up_after { @answer() is not none }
+  claim if now >= @plan.give_up_after {
+    @answer() is not none and cancels_all(old @board, result, :timed_out, apart_from: none)
+  }
+
   claim if (old self).answer() is not none { invites_nobody(old @board, @board) }
 
   @board.set_time(now)
@@ -93,6 +96,15 @@ pub fn Call.report(edit self, now: Duration, from: Str, report: Report) -> List<
   // A refusal for everyone is the final answer, and nobody is invited on the way to it.
   claim if succeeds and earlier is none and report is :refused_for_everyone(refusal) {
     @answer() == :refused_for_everyone(from, refusal) and invites_nobody(old @board, @board)
+  }
+
+  // Either of those cancels everyone else who is ringing.
+  claim if succeeds and report is :accepted(_) {
+    cancels_all(old @board, result, :accepted_elsewhere, apart_from: from)
+  }
+
+  claim if succeeds and report is :refused_for_everyone(_) {
+    cancels_all(old @board, result, :refused_elsewhere, apart_from: from)
   }
 
   // Unless something else has come due, an ordinary refusal ends no branch but its own.
@@ -126,6 +138,7 @@ pub fn Call.report(edit self, now: Duration, from: Str, report: Report) -> List<
 pub fn Call.abandon(edit self, now: Duration) -> List<Action> {
   claim @has_returned(old @board.taken + result)
   claim @answer() == ((old self).answer() else :abandoned) and invites_nobody(old @board, @board)
+  claim cancels_all(old @board, result, :abandoned, apart_from: none)
 
   @board.set_time(now)
   if @board.answer is none { @board.finish(:abandoned, cause: :abandoned) }
@@ -192,7 +205,11 @@ fn Call.forward(edit self, from: Str, target: Str) -> Forward {
 }
 
 fn Call.catch_up(edit self) {
-  claim if @is_out_of_time() { @board.answer is not none }
+  claim if @is_out_of_time() {
+    @board.answer is not none
+      and cancels_all(old @board, @board.outbox, :timed_out, apart_from: none)
+  }
+
   claim if not @is_out_of_time() and not (old @schedule).has_timeout_by(@board.now) {
     ends_no_branch(old @board, @board)
   }

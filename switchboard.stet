@@ -58,6 +58,20 @@ pub spec fn ends_no_branch(before: Switchboard, after: Switchboard) -> Bool {
   }
 }
 
+// Whether everyone who was ringing, apart from one destination at most, is sent a cancellation.
+pub spec fn cancels_all(
+  before: Switchboard,
+  actions: [Action],
+  cause: CancelCause,
+  apart_from: Str?,
+) -> Bool {
+  every destination: Text {
+    if before.status(destination) == :ringing and apart_from != destination {
+      actions.has(:cancel(destination, cause))
+    }
+  }
+}
+
 pub fn Switchboard.new() -> Switchboard { Switchboard {} }
 
 pub fn Switchboard.status(self, destination: Str) -> Status? {
@@ -141,6 +155,7 @@ pub fn Switchboard.refuse_for_everyone(edit self, destination: Str, refusal: Ref
   require @was_invited(destination)
   claim @answer == (old @answer else :refused_for_everyone(destination, refusal))
   claim invites_nobody(old self, self)
+  claim cancels_all(old self, @outbox, :refused_elsewhere, apart_from: destination)
 
   if @answer is not none { return }
   @roster.set_status(destination, :refused(refusal))
@@ -153,6 +168,7 @@ pub fn Switchboard.accept(edit self, acceptance: Acceptance) {
   require @was_invited(acceptance.destination)
   claim @answer == (old @answer else :accepted(acceptance)) and invites_nobody(old self, self)
   claim @answer == :accepted(acceptance) or @outbox.has(:hang_up(acceptance))
+  claim cancels_all(old self, @outbox, :accepted_elsewhere, apart_from: acceptance.destination)
 
   Acceptance { destination, session } = acceptance
   if @answer is none {
@@ -170,10 +186,17 @@ pub fn Switchboard.accept(edit self, acceptance: Acceptance) {
 pub fn Switchboard.finish(edit self, answer: Answer, cause: CancelCause) {
   require @answer is none
   claim @answer == answer and invites_nobody(old self, self)
+  claim cancels_all(old self, @outbox, cause, apart_from: none)
 
   destinations = @roster.branches.keys()
   for at, destination in destinations {
     invariant invites_nobody(old self, self)
+    invariant every other: Text {
+      if (old self).status(other) == :ringing {
+        @status(other) == :ringing or @outbox.has(:cancel(other, cause))
+      }
+    }
+
     invariant every other: Text {
       if @is_open(other) { destinations[at..].has(other) }
     }
