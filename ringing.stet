@@ -5,6 +5,9 @@
 
 pub module
 
+// A panic would leave the caller without an answer.
+must only panic explicitly
+
 import ./choosing { best_refusal }
 import ./forwarding { Redirects, dead_end }
 import ./history
@@ -116,6 +119,7 @@ pub fn Call.report(edit self, now: Duration, from: Str, report: Report) -> List<
     }
   }
 
+  // Nobody is invited after the final answer.
   claim if earlier is not none { invites_nobody(old @board, @board) }
 
   if not @board.was_invited(from) { fail NotInvited { destination: from } }
@@ -192,6 +196,9 @@ fn Call.redirect(edit self, from: Str, targets: [Text]) {
 
 // Invites one target of a redirect at once, even if the plan has it in a later stage.
 fn Call.forward(edit self, from: Str, target: Str) -> Forward {
+  require @board.status(from) == :ringing
+  claim @board.status(from) == :ringing
+
   if @board.was_invited(target) { return :already_invited }
   if @board.status(target) is none {
     if @plan.max_unplanned is some(limit) and @unplanned >= limit { return :over_limit }
