@@ -43,3 +43,18 @@ pub type Event =
 
 // What became of one destination that a redirect named.
 pub type Forward = invited | already_invited | looped | over_limit
+
+Event is Shown {
+  fn text(self) -> Text {
+    match self {
+      :forwarded_from(sender) => "forwarded from {sender}"
+      :invited => "invited"
+      :skipped => "skipped"
+      :reported(report) => "{report}"
+      :forwarded_to(target, forward) => "forward to {target}: {forward}"
+      :canceled(cause) => "canceled ({cause})"
+      :won(session) => "won on {session}"
+      :hung_up(session) => "hung up on {session}"
+    }
+  }
+}

@@ -33,3 +33,42 @@ pub data Acceptance { destination: Text, session: Text }
 
 // Why an invitation is withdrawn. A phone can use this to decide whether to show a missed call.
 pub type CancelCause = accepted_elsewhere | refused_elsewhere | timed_out | abandoned
+
+Report is Shown {
+  fn text(self) -> Text {
+    match self {
+      :progress(news) => "reports {news}"
+      :accepted(session) => "accepts on {session}"
+      :redirected(targets) => "redirects to {targets.join(", ")}"
+      :refused(refusal) => "refuses ({refusal})"
+      :refused_for_everyone(refusal) => "refuses for everyone ({refusal})"
+    }
+  }
+}
+
+Action is Shown {
+  fn text(self) -> Text {
+    match self {
+      :invite(destination) => "invite {destination}"
+      :cancel(destination, cause) => "cancel {destination} ({cause})"
+      :hang_up(loser) => "hang up {loser}"
+      :answer(answer) => "answer the caller: {answer}"
+    }
+  }
+}
+
+Answer is Shown {
+  fn text(self) -> Text {
+    match self {
+      :accepted(winner) => "accepted by {winner}"
+      :refused(by, refusal) => "refused by {by} ({refusal})"
+      :refused_for_everyone(by, refusal) => "refused for everyone by {by} ({refusal})"
+      :nobody_invited => "nobody was invited"
+      :abandoned => "abandoned"
+    }
+  }
+}
+
+Acceptance is Shown {
+  fn text(self) -> Text { "{@destination} on {@session}" }
+}

@@ -21,3 +21,8 @@ pub table Reason    | rank: Int {
 
 // The detail is passed to the caller untouched. It can hold a status code, a challenge or a note.
 pub data Refusal { reason: Reason, detail: Text = "" }
+
+// The detail is left out, since it may not be fit for a log.
+Refusal is Shown {
+  fn text(self) -> Text { @reason.name }
+}

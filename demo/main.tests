@@ -16,7 +16,7 @@ test "the demo finds the loop, connects Bo and hangs up Ann" {
     "   17s  -> invite ann",
     "   17s  -> invite bo",
     "   21s  -> cancel ann (accepted_elsewhere)",
-    "   21s  -> connect the caller to bo on headset",
+    "   21s  -> answer the caller: accepted by bo on headset",
     " 21.1s  -> hang up ann on laptop",
   ]
 }

@@ -65,3 +65,10 @@ test "an empty plan is answered at once" {
   expect call.advance(0s) == [:answer(:nobody_invited)]
   expect call.advance(1s) == []
 }
+
+test "a printed refusal leaves out its detail" {
+  var call = ring_all(["desk"])
+  refusal = Refusal { reason: :needs_credentials, detail: "nonce=1234" }
+  actions = call.report(1s, "desk", :refused(refusal))
+  expect "{actions[0]}" == "answer the caller: refused by desk (needs_credentials)"
+}
