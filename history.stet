@@ -44,6 +44,21 @@ pub type Event =
 // What became of one destination that a redirect named.
 pub type Forward = invited | already_invited | looped | over_limit
 
+Status is Shown {
+  fn text(self) -> Text {
+    match self {
+      :waiting => "waiting"
+      :skipped => "skipped"
+      :ringing => "ringing"
+      :redirected => "redirected"
+      :refused(refusal) => "refused ({refusal})"
+      :canceled(cause) => "canceled ({cause})"
+      :won => "won"
+      :hung_up => "hung up"
+    }
+  }
+}
+
 Event is Shown {
   fn text(self) -> Text {
     match self {

@@ -36,7 +36,7 @@ fn main() {
 
   run_timers(edit call, until: plan.give_up_after)
   for branch in call.branches() {
-    Console.print("\n{branch.destination}")
+    Console.print("\n{branch.destination}: {branch.status}")
     for entry in branch.history { show(entry.at, "{entry.event}") }
   }
 }

@@ -6,7 +6,7 @@ test "the demo finds the loop, connects Bo and hangs up Ann" {
   expect code == 0
 
   output = stdout.out.utf8_lossy()
-  expect output.contains("phone: looped")
+  expect output.contains("home: refused (forwarding_loop)") and output.contains("phone: looped")
   expect output.lines().filter(line => line.contains("->")) == [
     "    0s  -> invite desk",
     "   10s  -> invite phone",
