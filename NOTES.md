@@ -17,3 +17,17 @@ SPEC.md leaves these open. Each has the answer that the package gives today.
 5. An ordinary refusal ends only its own branch.
 6. Once the caller has an answer, nobody is left ringing and nobody else is invited.
 7. When nobody accepts, the caller hears the most useful refusal.
+
+## Other rules
+- If a plan lists a destination twice, the entry with the shortest delay is used, and the first of those on a tie.
+- Branches are in order of delay, and then as the plan lists them. Those that redirects added come last. A tie between refusals goes to the earlier branch.
+- The first stage's delay is always kept.
+- The answer is `nobody_invited` if the plan is empty, or the deadline comes before anyone is invited. Nobody is invited at the deadline itself.
+- A report is handled before any timer that's overdue, so an acceptance wins even past the deadline, if the caller hasn't been answered yet.
+- A time that's earlier than one already given counts as that later time.
+- `ring_for` runs from when the invitation is issued. Progress doesn't extend it, and only goes into the history.
+- An ordinary refusal or a redirect counts only while its branch is ringing. An acceptance or a refusal for everyone counts from any destination that was invited, even if its branch has ended. Every report from one goes into its history.
+- A losing acceptance is hung up each time that it's reported, since the first hang-up may have been lost.
+- A destination that a redirect adds gets a fresh `ring_for` as long as the sender's. One from a later stage keeps its own, and doesn't count toward `max_unplanned`.
+- A redirect that leads nowhere is a refusal: `forwarding_loop` if any of its destinations looped, or else `forwarding_limit`, or `not_found` if it names nobody. One that comes at or after the deadline isn't followed, and counts as `no_answer`.
+- Cancellations come before the final answer in a list of actions, and only hang-ups ever follow it.
