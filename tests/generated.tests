@@ -20,7 +20,7 @@ fn check_call(edit rng: Rng) {
     report = any_report(edit rng)
     if rng.below(100) == 0 {
       sent += call.abandon(now)
-      model.end(:abandoned, :abandoned)
+      model.abandon(now)
     } else if rng.below(4) == 0 {
       sent += call.advance(now)
       model.advance(now)
@@ -35,6 +35,7 @@ fn check_call(edit rng: Rng) {
     }
 
     expect sent == model.actions and call.answer() == model.answer
+    expect call.branches() == model.branches()
   }
 
   while call.next_due() is some(due) {
@@ -44,7 +45,7 @@ fn check_call(edit rng: Rng) {
     sent += actions
   }
 
-  expect sent == model.actions
+  expect sent == model.actions and call.branches() == model.branches()
   check_outcome(call, sent, acceptances)
   check_histories(call, sent)
 }

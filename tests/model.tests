@@ -1,11 +1,20 @@
 // A slow, plain version of a call. It shares the package's types, and none of its code.
 
-import ringing { Acceptance, Action, Answer, CancelCause, Plan, Reason, Refusal, Report }
+import ringing {
+  Acceptance, Action, Answer, Branch, CancelCause, Entry, Event, Forward, Plan, Reason, Refusal,
+  Report, Status,
+}
 import ./helpers { most_useful_first }
 
-type Phase = waiting(Duration) | ringing(Duration) | over(Refusal?)
+type Phase = waiting(Duration) | ringing(Duration) | over(Status)
 
-type Line { name: Text, ring_for: Duration?, phase: Phase, sent_to: List<Text> = [] }
+type Line {
+  name: Text,
+  ring_for: ringing.TimeLimit?,
+  phase: Phase,
+  sent_to: List<Text> = [],
+  history: List<Entry> = [],
+}
 
 pub type Model {
   plan: Plan,
@@ -40,6 +49,15 @@ pub fn Model.next_due(self) -> Duration? {
   times.min()
 }
 
+pub fn Model.branches(self) -> List<Branch> {
+  @lines.map(line => Branch {
+    destination: line.name,
+    ring_for: line.ring_for,
+    status: line.status(),
+    history: line.history,
+  })
+}
+
 pub fn Model.advance(edit self, now: Duration) {
   @now = max(@now, now)
   if @answer is not none { return }
@@ -47,8 +65,7 @@ pub fn Model.advance(edit self, now: Duration) {
 
   for line in @lines.sorted_by(line => (line.due() else 0s, line.name[..])) {
     if line.phase is :ringing(_) and line.due() is some(at) and at <= @now {
-      @actions.push(:cancel(line.name, :timed_out))
-      @set_phase(line.name, :over(no_answer))
+      @cancel(line.name, :timed_out)
     }
   }
 
@@ -72,24 +89,26 @@ pub fn Model.advance(edit self, now: Duration) {
 pub fn Model.report(edit self, now: Duration, from: Str, report: Report) {
   @now = max(@now, now)
   is_ringing = @find(from)?.phase is some(:ringing(_))
+  @note(from, :reported(report))
   match report {
     :accepted(session) => {
       acceptance = Acceptance { destination: from, session }
       if @answer is none {
-        @set_phase(from, :over(none))
+        @set_phase(from, :over(:won))
+        @note(from, :won(session))
         @end(:accepted(acceptance), :accepted_elsewhere)
       }
 
-      if @answer != :accepted(acceptance) { @actions.push(:hang_up(acceptance)) }
+      if @answer != :accepted(acceptance) { @hang_up(acceptance) }
     }
-    :refused_for_everyone(refusal) => {
-      @set_phase(from, :over(none))
+    :refused_for_everyone(refusal) if @answer is none => {
+      @set_phase(from, :over(:refused(refusal)))
       @end(:refused_for_everyone(from, refusal), :refused_elsewhere)
     }
-    :refused(refusal) if is_ringing => @set_phase(from, :over(refusal))
+    :refused(refusal) if is_ringing => @set_phase(from, :over(:refused(refusal)))
     :redirected(targets) if is_ringing => {
-      refusal = @follow(from, targets).map(reason => Refusal { reason })
-      @set_phase(from, :over(refusal))
+      refused = @follow(from, targets).map(reason => Status.refused(Refusal { reason }))
+      @set_phase(from, :over(refused else :redirected))
     }
     else => {}
   }
@@ -97,11 +116,22 @@ pub fn Model.report(edit self, now: Duration, from: Str, report: Report) {
   @advance(now)
 }
 
-pub fn Model.end(edit self, answer: Answer, cause: CancelCause) {
+pub fn Model.abandon(edit self, now: Duration) {
+  @now = max(@now, now)
+  @end(:abandoned, :abandoned)
+}
+
+fn Model.end(edit self, answer: Answer, cause: CancelCause) {
   if @answer is not none { return }
-  for edit line in @lines {
-    if line.phase is :ringing(_) { @actions.push(:cancel(line.name, cause)) }
-    line.phase = :over(none)
+  for line in copy @lines {
+    match line.phase {
+      :ringing(_) => @cancel(line.name, cause)
+      :waiting(_) => {
+        @set_phase(line.name, :over(:skipped))
+        @note(line.name, :skipped)
+      }
+      :over(_) => {}
+    }
   }
 
   @answer = answer
@@ -114,13 +144,9 @@ fn Model.follow(edit self, from: Str, targets: [Text]) -> Reason? {
   if targets.is_empty() { return :not_found }
 
   onward = targets.filter(target => not @leads_to(target, from))
-  for name in onward {
-    if @find(name) is none and @plan.max_unplanned != Size(@added) {
-      @added += 1
-      @lines.push(Line { name, ring_for: @find(from)?.ring_for, phase: :waiting(@now) })
-    }
-
-    if @find(name)?.phase is some(:waiting(_)) { @invite(name) }
+  for name in targets {
+    forward = if onward.has(name) { @forward(from, name) } else { Forward.looped }
+    @note(from, :forwarded_to(name, forward))
   }
 
   for edit line in @lines {
@@ -129,6 +155,19 @@ fn Model.follow(edit self, from: Str, targets: [Text]) -> Reason? {
 
   if onward.any(name => @find(name) is not none) { return none }
   if onward.size < targets.size { :forwarding_loop } else { :forwarding_limit }
+}
+
+fn Model.forward(edit self, from: Str, name: Str) -> Forward {
+  if @find(name) is none {
+    if @plan.max_unplanned == Size(@added) { return :over_limit }
+    @added += 1
+    @lines.push(Line { name, ring_for: @find(from)?.ring_for, phase: :waiting(@now) })
+  }
+
+  if @actions.has(:invite(name)) { return :already_invited }
+  @note(name, :forwarded_from(from))
+  @invite(name)
+  :invited
 }
 
 fn Model.leads_to(self, start: Str, goal: Str) -> Bool {
@@ -158,6 +197,26 @@ fn Model.give_up(edit self) {
 fn Model.invite(edit self, name: Str) {
   @actions.push(:invite(name))
   @set_phase(name, :ringing(@now))
+  @note(name, :invited)
+}
+
+fn Model.cancel(edit self, name: Str, cause: CancelCause) {
+  @actions.push(:cancel(name, cause))
+  @set_phase(name, :over(:canceled(cause)))
+  @note(name, :canceled(cause))
+}
+
+fn Model.hang_up(edit self, loser: Acceptance) {
+  @actions.push(:hang_up(loser))
+  has_won = @answer is some(:accepted(winner)) and winner.destination == loser.destination
+  if not has_won { @set_phase(loser.destination, :over(:hung_up)) }
+  @note(loser.destination, :hung_up(loser.session))
+}
+
+fn Model.note(edit self, name: Str, event: Event) {
+  for edit line in @lines {
+    if line.name == name { line.history.push(Entry { at: @now, event }) }
+  }
 }
 
 fn Model.find(self, name: Str) -> Line? { @lines.first_where(line => line.name == name) }
@@ -178,8 +237,16 @@ fn Line.due(self) -> Duration? {
 
 fn Line.refusal(self) -> Refusal? {
   match @phase {
-    :waiting(_) => none
-    :ringing(_) => no_answer
-    :over(refusal) => refusal
+    :ringing(_) | :over(:canceled(_)) => no_answer
+    :over(:refused(refusal)) => refusal
+    else => none
+  }
+}
+
+fn Line.status(self) -> Status {
+  match @phase {
+    :waiting(_) => :waiting
+    :ringing(_) => :ringing
+    :over(status) => status
   }
 }
