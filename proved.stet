@@ -6,11 +6,12 @@ import ./ringing { Acceptance, Action, Call, Plan, Report }
 pub type Input = advance(Duration) | report(Duration, Text, Report) | abandon(Duration)
 
 // `accepted` has every acceptance that came from a destination that had been sent an invitation.
-pub data Transcript { sent: List<Action>, accepted: List<Acceptance> }
+pub data Transcript { sent: List<Action>, accepted: List<Acceptance>, waited_until: Duration }
 
-// Gives a call any inputs at all, and then lets it reach its deadline.
+// Gives a call any inputs at all, and then follows `next_due()` until that's none.
 pub fn whole_call(plan: Plan, inputs: [Input]) -> Transcript {
-  // The caller gets exactly one final answer.
+  // The caller gets exactly one final answer, and nobody has to wait past the deadline for it.
+  claim result.waited_until <= plan.give_up_after
   claim result.sent.count(action => action is :answer(_)) == 1
 
   // Every acceptance is either given to the caller or hung up, and never both.
@@ -43,6 +44,18 @@ pub fn whole_call(plan: Plan, inputs: [Input]) -> Transcript {
     }
   }
 
-  sent += call.advance(plan.give_up_after)
-  Transcript { sent, accepted }
+  var waited_until = 0s
+  while call.next_due() is some(due) {
+    decreases call.timers_left()
+    invariant call.has_returned(sent) and call.deadline() == plan.give_up_after
+    invariant waited_until <= plan.give_up_after
+    invariant every acceptance in accepted {
+      sent.has(:answer(:accepted(acceptance))) or sent.has(:hang_up(acceptance))
+    }
+
+    waited_until = max(waited_until, due)
+    sent += call.advance(due)
+  }
+
+  Transcript { sent, accepted, waited_until }
 }

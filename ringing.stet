@@ -71,6 +71,11 @@ pub fn Call.advance(edit self, now: Duration) -> List<Action> {
 
   claim if (old self).answer() is not none { invites_nobody(old @board, @board) }
 
+  // Following `next_due()` gets somewhere.
+  claim if (old self).next_due() is some(due) and now >= due {
+    @timers_left() < (old self).timers_left()
+  }
+
   @board.set_time(now)
   @catch_up()
   @board.take_actions()
@@ -151,6 +156,9 @@ pub fn Call.abandon(edit self, now: Duration) -> List<Action> {
 
 // Returns when to call `advance` next, or none once the caller has an answer. A report can move it.
 pub fn Call.next_due(self) -> Duration? {
+  claim (result is none) == (@answer() is not none)
+  claim if @is_settled() and result is some(due) { due <= @deadline() }
+
   if @board.answer is not none { return none }
   if @board.is_exhausted() { return @board.now }
 
@@ -222,6 +230,9 @@ fn Call.catch_up(edit self) {
   }
 
   claim if old @board.answer is not none { identical(self, old self) }
+  claim if (old self).next_due() is some(due) and @board.now >= due {
+    @timers_left() < (old self).timers_left()
+  }
 
   if @board.answer is not none { return }
   if not @is_out_of_time() { @run_schedule() }
@@ -234,11 +245,24 @@ fn Call.is_out_of_time(self) -> Bool { @board.now >= @plan.give_up_after }
 
 fn Call.run_schedule(edit self) {
   claim if not (old @schedule).has_timeout_by(@board.now) { ends_no_branch(old @board, @board) }
+  claim if (old @schedule).has_timeout_by(@board.now) or (old @schedule).has_start_by(@board.now) {
+    @schedule.timers_left() < (old @schedule).timers_left()
+  }
+
+  claim if (old @board).is_exhausted() { @board.is_exhausted() }
 
   now = @board.now
   for destination in @schedule.take_timed_out(now) { @board.cancel(destination, :timed_out) }
   if @board.has_fallen_silent() and not @plan.keep_delays { @schedule.bring_forward(now) }
-  for destination in @schedule.take_started(now) { @invite(destination) }
+  started = @schedule.take_started(now)
+  spec timers = @schedule.timers_left()
+  for at, destination in started {
+    invariant @schedule.timers_left() <= timers + at
+    invariant if (old @board).is_exhausted() { @board.is_exhausted() }
+
+    @invite(destination)
+  }
+
   @schedule.drop_stale(@board)
 }
 
@@ -251,7 +275,18 @@ fn Call.invite(edit self, destination: Str) {
 
 // Whether these are all the actions that the call has issued, and its user has been given each one.
 pub spec fn Call.has_returned(self, actions: [Action]) -> Bool {
-  @board.taken == actions and @board.outbox.is_empty()
+  @board.taken == actions and @is_settled()
+}
+
+// Whether the call has no actions left to hand over, and no answer that's overdue. It's like this
+// whenever its user has it, since each method claims `has_returned`.
+pub spec fn Call.is_settled(self) -> Bool {
+  @board.outbox.is_empty() and (@board.answer is not none or @board.now < @deadline())
+}
+
+// The most times that the call can still come due, counting its deadline.
+pub spec fn Call.timers_left(self) -> Int {
+  if @board.answer is none { @schedule.timers_left() + 1 } else { 0 }
 }
 
 pub spec fn Call.deadline(self) -> Duration { @plan.give_up_after }

@@ -25,6 +25,9 @@ pub fn Schedule.add_timeout(edit self, destination: Str, at: Duration) {
 
 // Removes and returns the destinations whose turn has come.
 pub fn Schedule.take_started(edit self, now: Duration) -> List<Text> {
+  claim @upcoming.size + result.size == old @upcoming.size
+  claim if (old self).has_start_by(now) { not result.is_empty() }
+
   var started = List<Text>()
   while @next_start() is some(at) and at <= now and @upcoming.pop() is some(target) {
     started.push(target.destination)
@@ -35,7 +38,8 @@ pub fn Schedule.take_started(edit self, now: Duration) -> List<Text> {
 
 // Removes and returns the destinations whose time to ring is up.
 pub fn Schedule.take_timed_out(edit self, now: Duration) -> List<Text> {
-  claim if not (old self).has_timeout_by(now) { result.is_empty() }
+  claim @timeouts.size + result.size == old @timeouts.size
+  claim result.is_empty() == not (old self).has_timeout_by(now)
 
   var timed_out = List<Text>()
   while @next_timeout() is some(at) and at <= now and @timeouts.pop(is_sooner) is some(timeout) {
@@ -52,6 +56,8 @@ pub fn Schedule.bring_forward(edit self, now: Duration) {
 
 // Forgets the soonest starts and timeouts until it comes to ones that still have something to do.
 pub fn Schedule.drop_stale(edit self, board: Switchboard) {
+  claim @timers_left() <= (old self).timers_left()
+
   while @upcoming.last() is some(next) and board.status(next.destination) != :waiting {
     _ = @upcoming.pop()
   }
@@ -70,5 +76,12 @@ pub fn Schedule.next_timeout(self) -> Duration? { @timeouts.peek()?.at }
 pub spec fn Schedule.has_timeout_by(self, now: Duration) -> Bool {
   @next_timeout() is some(at) and at <= now
 }
+
+pub spec fn Schedule.has_start_by(self, now: Duration) -> Bool {
+  @next_start() is some(at) and at <= now
+}
+
+// A target that's still to start counts twice, since starting it may add a timeout.
+pub spec fn Schedule.timers_left(self) -> Int { 2 * @upcoming.size + @timeouts.size }
 
 fn is_sooner(a: Timeout, b: Timeout) -> Bool { a < b }
