@@ -15,7 +15,9 @@ import ./messages
 import ./plans
 import ./refusals
 import ./schedule { Schedule }
-import ./switchboard { Switchboard, cancels_all, ends_no_branch, invites_nobody }
+import ./switchboard {
+  Switchboard, cancels_all, ends_no_branch, invites_nobody, keeps_ended, only_invites,
+}
 
 pub type Plan = plans.Plan
 pub type Target = plans.Target
@@ -51,6 +53,7 @@ pub unique type Call {
   redirects: Redirects = Redirects.new(),
   unplanned: Size = 0,
 }
+  claim @schedule.agrees_with(@board)
 
 // Nobody is invited until the first `advance`.
 pub fn Call.new(take plan: Plan) -> Call {
@@ -70,6 +73,12 @@ pub fn Call.advance(edit self, now: Duration) -> List<Action> {
   }
 
   claim if (old self).answer() is not none { invites_nobody(old @board, @board) }
+
+  // Before the deadline, a branch only ends if its own time is up. The caller waits for the last.
+  claim (@answer() is none) == @board.has_open_branch()
+  claim if max(now, old @board.now) < @deadline() {
+    ends_no_branch(old @board, @board, apart_from: none)
+  }
 
   // Following `next_due()` gets somewhere.
   claim if (old self).next_due() is some(due) and now >= due {
@@ -114,6 +123,27 @@ pub fn Call.report(edit self, now: Duration, from: Str, report: Report) -> List<
   claim if succeeds and report is :refused_for_everyone(_) {
     cancels_all(old @board, result, :refused_elsewhere, apart_from: from)
   }
+
+  // An ordinary refusal ends its own branch, and so does a redirect.
+  claim if (old @board).status(from) == :ringing {
+    match report {
+      :refused(refusal) => @board.status(from) == :refused(refusal)
+      :redirected(_) => @board.status(from) is some(:redirected | :refused(_))
+      else => true
+    }
+  }
+
+  // Before the deadline they end no other, whatever else is due, and progress ends none at all.
+  claim if max(now, old @board.now) < @deadline() {
+    match report {
+      :refused(_) | :redirected(_) => ends_no_branch(old @board, @board, apart_from: from)
+      :progress(_) => ends_no_branch(old @board, @board, apart_from: none)
+      :accepted(_) | :refused_for_everyone(_) => true
+    }
+  }
+
+  // The caller waits for just as long as any branch is open.
+  claim if succeeds { (@answer() is none) == @board.has_open_branch() }
 
   // Unless something else has come due, an ordinary refusal ends no branch but its own.
   claim if report is :refused(_)
@@ -180,6 +210,10 @@ pub fn Call.branch(self, destination: Str) -> read Branch? {
 
 fn Call.redirect(edit self, from: Str, targets: [Text]) {
   claim if old @board.answer is not none { identical(self, old self) }
+  claim only_invites(old @board, @board, apart_from: from)
+  claim if (old @board).status(from) == :ringing {
+    @board.status(from) is some(:redirected | :refused(_))
+  }
 
   if @board.status(from) != :ringing { return }
   if @is_out_of_time() {
@@ -190,6 +224,9 @@ fn Call.redirect(edit self, from: Str, targets: [Text]) {
   loops = @redirects.loops(from, targets)
   var forwards = List<Forward>()
   for target in targets {
+    invariant @board.status(from) == :ringing and not @is_out_of_time()
+    invariant only_invites(old @board, @board, apart_from: none)
+
     forward = if loops.has(target) { Forward.looped } else { @forward(from, target) }
     if forward is not :over_limit { @redirects.add(from, target) }
     @board.record(from, :forwarded_to(target, forward))
@@ -205,6 +242,8 @@ fn Call.redirect(edit self, from: Str, targets: [Text]) {
 // Invites one target of a redirect at once, even if the plan has it in a later stage.
 fn Call.forward(edit self, from: Str, target: Str) -> Forward {
   require @board.status(from) == :ringing
+  proved require not @is_out_of_time()
+  claim only_invites(old @board, @board, apart_from: none)
   claim @board.status(from) == :ringing
 
   if @board.was_invited(target) { return :already_invited }
@@ -225,8 +264,11 @@ fn Call.catch_up(edit self) {
       and cancels_all(old @board, @board.outbox, :timed_out, apart_from: none)
   }
 
+  claim keeps_ended(old @board, @board)
+  claim (@board.answer is none) == @board.has_open_branch()
+  claim if not @is_out_of_time() { ends_no_branch(old @board, @board, apart_from: none) }
   claim if not @is_out_of_time() and not (old @schedule).has_timeout_by(@board.now) {
-    ends_no_branch(old @board, @board)
+    only_invites(old @board, @board, apart_from: none)
   }
 
   claim if old @board.answer is not none { identical(self, old self) }
@@ -244,7 +286,13 @@ fn Call.catch_up(edit self) {
 fn Call.is_out_of_time(self) -> Bool { @board.now >= @plan.give_up_after }
 
 fn Call.run_schedule(edit self) {
-  claim if not (old @schedule).has_timeout_by(@board.now) { ends_no_branch(old @board, @board) }
+  proved require not @is_out_of_time()
+  claim keeps_ended(old @board, @board)
+  claim ends_no_branch(old @board, @board, apart_from: none)
+  claim if not (old @schedule).has_timeout_by(@board.now) {
+    only_invites(old @board, @board, apart_from: none)
+  }
+
   claim if (old @schedule).has_timeout_by(@board.now) or (old @schedule).has_start_by(@board.now) {
     @schedule.timers_left() < (old @schedule).timers_left()
   }
@@ -256,7 +304,9 @@ fn Call.run_schedule(edit self) {
   if @board.has_fallen_silent() and not @plan.keep_delays { @schedule.bring_forward(now) }
   started = @schedule.take_started(now)
   spec timers = @schedule.timers_left()
+  spec before = @board
   for at, destination in started {
+    invariant only_invites(before, @board, apart_from: none)
     invariant @schedule.timers_left() <= timers + at
     invariant if (old @board).is_exhausted() { @board.is_exhausted() }
 
@@ -268,6 +318,9 @@ fn Call.run_schedule(edit self) {
 
 // Invites a destination and starts its timer, if it's still waiting.
 fn Call.invite(edit self, destination: Str) {
+  proved require not @is_out_of_time()
+  claim only_invites(old @board, @board, apart_from: none)
+
   if @board.invite(destination) and @board.roster.branches[destination].ring_for is some(limit) {
     @schedule.add_timeout(destination, @board.now + limit)
   }

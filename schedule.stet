@@ -40,6 +40,12 @@ pub fn Schedule.take_started(edit self, now: Duration) -> List<Text> {
 pub fn Schedule.take_timed_out(edit self, now: Duration) -> List<Text> {
   claim @timeouts.size + result.size == old @timeouts.size
   claim result.is_empty() == not (old self).has_timeout_by(now)
+  claim every timeout in @timeouts.items() { (old @timeouts).items().has(timeout) }
+  claim every destination in result {
+    any timeout in (old @timeouts).items() {
+      timeout.destination == destination and timeout.at <= now
+    }
+  }
 
   var timed_out = List<Text>()
   while @next_timeout() is some(at) and at <= now and @timeouts.pop(is_sooner) is some(timeout) {
@@ -57,6 +63,7 @@ pub fn Schedule.bring_forward(edit self, now: Duration) {
 // Forgets the soonest starts and timeouts until it comes to ones that still have something to do.
 pub fn Schedule.drop_stale(edit self, board: Switchboard) {
   claim @timers_left() <= (old self).timers_left()
+  claim every timeout in @timeouts.items() { (old @timeouts).items().has(timeout) }
 
   while @upcoming.last() is some(next) and board.status(next.destination) != :waiting {
     _ = @upcoming.pop()
@@ -79,6 +86,14 @@ pub spec fn Schedule.has_timeout_by(self, now: Duration) -> Bool {
 
 pub spec fn Schedule.has_start_by(self, now: Duration) -> Bool {
   @next_start() is some(at) and at <= now
+}
+
+// Whether each timeout is set for just when its destination's time to ring is up.
+pub spec fn Schedule.agrees_with(self, board: Switchboard) -> Bool {
+  every timeout in @timeouts.items() {
+    board.was_invited(timeout.destination)
+      and board.rings_until.get(timeout.destination) == some(some(timeout.at))
+  }
 }
 
 // A target that's still to start counts twice, since starting it may add a timeout.

@@ -13,6 +13,8 @@ pub type Switchboard {
   pub readonly answer: Answer? = none,
   pub readonly outbox: List<Action> = [],
   pub readonly taken: ProofOnly<List<Action>> = proof_only([]),
+  // When each invited destination's time to ring is up, or none if it has no limit.
+  pub readonly rings_until: ProofOnly<SpecMap<Text, Duration?>> = proof_only(SpecMap()),
 }
   // The caller is sent the final answer once, and no other.
   claim @issued().count(action => action is :answer(_)) == if @answer is none { 0 } else { 1 }
@@ -42,6 +44,25 @@ pub spec fn Switchboard.is_open(self, destination: Str) -> Bool {
   @status(destination) is some(:waiting | :ringing)
 }
 
+pub spec fn Switchboard.has_open_branch(self) -> Bool {
+  any destination: Text { @is_open(destination) }
+}
+
+pub spec fn Switchboard.has_rung_out(self, destination: Text, by: Duration) -> Bool {
+  @rings_until.get(destination) is some(some(at)) and at <= by
+}
+
+// Whether one destination now has this status, and every other has the one that it had.
+pub spec fn moves(before: Switchboard, after: Switchboard, destination: Str, to: Status?) -> Bool {
+  after.status(destination) == to and every other: Text {
+    other == destination or after.status(other) == before.status(other)
+  }
+}
+
+pub spec fn moves_nobody(before: Switchboard, after: Switchboard) -> Bool {
+  every destination: Text { after.status(destination) == before.status(destination) }
+}
+
 pub spec fn invitations(actions: [Action], destination: Str) -> Int {
   actions.count(action => action is :invite(invited) and invited == destination)
 }
@@ -52,9 +73,39 @@ pub spec fn invites_nobody(before: Switchboard, after: Switchboard) -> Bool {
   }
 }
 
-pub spec fn ends_no_branch(before: Switchboard, after: Switchboard) -> Bool {
+// Whether every open branch stays open, apart from one at most, and those that are canceled because
+// their own time to ring is up.
+pub spec fn ends_no_branch(before: Switchboard, after: Switchboard, apart_from: Str?) -> Bool {
   every destination: Text {
-    if before.is_open(destination) { after.is_open(destination) }
+    if before.is_open(destination)
+        and not after.is_open(destination)
+        and apart_from != destination {
+      before.status(destination) == :ringing
+        and after.status(destination) == :canceled(:timed_out)
+        and before.has_rung_out(destination, by: after.now)
+    }
+  }
+}
+
+// Whether every branch that had ended still has the status that it ended with.
+pub spec fn keeps_ended(before: Switchboard, after: Switchboard) -> Bool {
+  every destination: Text {
+    if before.status(destination) is not none and not before.is_open(destination) {
+      after.status(destination) == before.status(destination)
+    }
+  }
+}
+
+// Whether no status changes, apart from one at most, except that new destinations start to ring.
+pub spec fn only_invites(before: Switchboard, after: Switchboard, apart_from: Str?) -> Bool {
+  every destination: Text {
+    if after.status(destination) != before.status(destination) and apart_from != destination {
+      not before.was_invited(destination)
+        and after.status(destination) == :ringing
+        and not after.has_rung_out(destination, by: after.now)
+    } else {
+      after.rings_until.get(destination) == before.rings_until.get(destination)
+    }
   }
 }
 
@@ -69,6 +120,15 @@ pub spec fn cancels_all(
     if before.status(destination) == :ringing and apart_from != destination {
       actions.has(:cancel(destination, cause))
     }
+  }
+}
+
+// What the end of the call makes of a status.
+pub spec fn stopped(status: Status?, cause: CancelCause) -> Status? {
+  match status {
+    some(:waiting) => :skipped
+    some(:ringing) => :canceled(cause)
+    else => status
   }
 }
 
@@ -89,10 +149,11 @@ pub fn Switchboard.has_fallen_silent(self) -> Bool {
 
 // Whether every branch has ended.
 pub fn Switchboard.is_exhausted(self) -> Bool {
-  claim if result {
-    every destination: Text { not @is_open(destination) }
-  }
+  claim result == not @has_open_branch()
 
+  spec first = @roster.branches.values().first_where(branch => branch.status is :waiting | :ringing)
+  prove if first is some(branch) { @is_open(branch.destination) }
+  prove if first is none { @roster.ringing == 0 and @roster.waiting == 0 }
   @roster.ringing == 0 and @roster.waiting == 0
 }
 
@@ -108,19 +169,30 @@ pub fn Switchboard.take_actions(edit self) -> List<Action> {
 // Adds a branch that waits to be invited, unless the destination has one already.
 pub fn Switchboard.add(edit self, destination: Str, ring_for: TimeLimit?) {
   require @answer is none
+  claim moves(old self, self, destination, to: (old self).status(destination) else :waiting)
 
   @roster.add(destination, ring_for)
 }
 
 pub fn Switchboard.record(edit self, destination: Str, take event: Event) {
   require @roster.branches.has(destination)
+  claim moves_nobody(old self, self)
 
   @roster.record(destination, Entry { at: @now, event })
 }
 
 // Invites a destination, if it's still waiting, and returns whether it was.
 pub fn Switchboard.invite(edit self, destination: Str) -> Bool {
+  claim result == ((old self).status(destination) == :waiting)
+  claim if result {
+    moves(old self, self, destination, to: :ringing)
+  } else {
+    identical(self, old self)
+  }
+
   if @status(destination) != :waiting { return false }
+  spec until = @roster.branches[destination].ring_for.map(limit => @now + limit)
+  @rings_until = proof_only(@rings_until.with_entry(destination, until))
   @roster.set_status(destination, :ringing)
   @outbox.push(:invite(destination))
   @record(destination, :invited)
@@ -129,6 +201,13 @@ pub fn Switchboard.invite(edit self, destination: Str) -> Bool {
 
 // Withdraws an invitation, if it's still ringing.
 pub fn Switchboard.cancel(edit self, destination: Str, cause: CancelCause) {
+  claim if (old self).status(destination) == :ringing {
+    moves(old self, self, destination, to: :canceled(cause))
+      and @outbox == old @outbox + [:cancel(destination, cause)]
+  } else {
+    identical(self, old self)
+  }
+
   if @status(destination) != :ringing { return }
   @roster.set_status(destination, :canceled(cause))
   @outbox.push(:cancel(destination, cause))
@@ -136,6 +215,12 @@ pub fn Switchboard.cancel(edit self, destination: Str, cause: CancelCause) {
 }
 
 fn Switchboard.skip(edit self, destination: Str) {
+  claim if (old self).status(destination) == :waiting {
+    moves(old self, self, destination, to: :skipped)
+  } else {
+    identical(self, old self)
+  }
+
   if @status(destination) != :waiting { return }
   @roster.set_status(destination, :skipped)
   @record(destination, :skipped)
@@ -143,11 +228,23 @@ fn Switchboard.skip(edit self, destination: Str) {
 
 // Ends one branch, if it's still ringing.
 pub fn Switchboard.refuse(edit self, destination: Str, refusal: Refusal) {
+  claim if (old self).status(destination) == :ringing {
+    moves(old self, self, destination, to: :refused(refusal))
+  } else {
+    identical(self, old self)
+  }
+
   if @status(destination) == :ringing { @roster.set_status(destination, :refused(refusal)) }
 }
 
 // Ends a branch that others carry on for, if it's still ringing.
 pub fn Switchboard.hand_over(edit self, destination: Str) {
+  claim if (old self).status(destination) == :ringing {
+    moves(old self, self, destination, to: :redirected)
+  } else {
+    identical(self, old self)
+  }
+
   if @status(destination) == :ringing { @roster.set_status(destination, :redirected) }
 }
 
@@ -187,10 +284,15 @@ pub fn Switchboard.finish(edit self, answer: Answer, cause: CancelCause) {
   require @answer is none
   claim @answer == answer and invites_nobody(old self, self)
   claim cancels_all(old self, @outbox, cause, apart_from: none)
+  claim every other: Text { @status(other) == stopped((old self).status(other), cause) }
 
   destinations = @roster.branches.keys()
   for at, destination in destinations {
-    invariant invites_nobody(old self, self)
+    invariant every other: Text {
+      was = (old self).status(other)
+      @status(other) == was or @status(other) == stopped(was, cause)
+    }
+
     invariant every other: Text {
       if (old self).status(other) == :ringing {
         @status(other) == :ringing or @outbox.has(:cancel(other, cause))

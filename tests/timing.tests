@@ -29,6 +29,14 @@ test "when nobody is ringing, the next stage starts early and the later ones fol
   expect call.next_due() == 22s
 }
 
+test "a refusal that comes as a stage is due leaves the others ringing, and the stage starts" {
+  var call = start(stages)
+  _ = call.advance(10s)
+  expect call.report(30s, "desk", :refused(busy)) == [:invite("ann"), :invite("bo")]
+  expect call.branches().map(branch => branch.status)
+    == [:refused(busy), :ringing, :ringing, :ringing]
+}
+
 test "a plan can keep its delays" {
   var call = start(stages, keep_delays: true)
   expect call.report(2s, "desk", :refused(busy)) == []
