@@ -8,6 +8,7 @@ pub module
 // A panic would leave the caller without an answer.
 must only panic explicitly
 
+import ./changes { cancels_all, ends_no_branch, invites_nobody, keeps_ended, only_invites }
 import ./choosing { best_refusal }
 import ./forwarding { Redirects, dead_end }
 import ./history
@@ -15,9 +16,7 @@ import ./messages
 import ./plans
 import ./refusals
 import ./schedule { Schedule }
-import ./switchboard {
-  Switchboard, cancels_all, ends_no_branch, invites_nobody, keeps_ended, only_invites,
-}
+import ./switchboard { Switchboard }
 
 pub type Plan = plans.Plan
 pub type Target = plans.Target

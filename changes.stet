@@ -1,0 +1,81 @@
+// Terms for claims about how a switchboard changes. Each compares it before and after.
+
+import ./history { Status }
+import ./messages { Action, CancelCause }
+import ./switchboard { Switchboard }
+
+// Whether one destination now has this status, and every other has the one that it had.
+pub spec fn moves(before: Switchboard, after: Switchboard, destination: Str, to: Status?) -> Bool {
+  after.status(destination) == to and every other: Text {
+    other == destination or after.status(other) == before.status(other)
+  }
+}
+
+pub spec fn moves_nobody(before: Switchboard, after: Switchboard) -> Bool {
+  every destination: Text { after.status(destination) == before.status(destination) }
+}
+
+pub spec fn invites_nobody(before: Switchboard, after: Switchboard) -> Bool {
+  every destination: Text {
+    after.was_invited(destination) == before.was_invited(destination)
+  }
+}
+
+// Whether every open branch stays open, apart from one at most, and those that are canceled because
+// their own time to ring is up.
+pub spec fn ends_no_branch(before: Switchboard, after: Switchboard, apart_from: Str?) -> Bool {
+  every destination: Text {
+    if before.is_open(destination)
+        and not after.is_open(destination)
+        and apart_from != destination {
+      before.status(destination) == :ringing
+        and after.status(destination) == :canceled(:timed_out)
+        and before.has_rung_out(destination, by: after.now)
+    }
+  }
+}
+
+// Whether every branch that had ended still has the status that it ended with.
+pub spec fn keeps_ended(before: Switchboard, after: Switchboard) -> Bool {
+  every destination: Text {
+    if before.status(destination) is not none and not before.is_open(destination) {
+      after.status(destination) == before.status(destination)
+    }
+  }
+}
+
+// Whether no status changes, apart from one at most, except that new destinations start to ring.
+pub spec fn only_invites(before: Switchboard, after: Switchboard, apart_from: Str?) -> Bool {
+  every destination: Text {
+    if after.status(destination) != before.status(destination) and apart_from != destination {
+      not before.was_invited(destination)
+        and after.status(destination) == :ringing
+        and not after.has_rung_out(destination, by: after.now)
+    } else {
+      after.rings_until.get(destination) == before.rings_until.get(destination)
+    }
+  }
+}
+
+// Whether everyone who was ringing, apart from one destination at most, is sent a cancellation.
+pub spec fn cancels_all(
+  before: Switchboard,
+  actions: [Action],
+  cause: CancelCause,
+  apart_from: Str?,
+) -> Bool {
+  every destination: Text {
+    if before.status(destination) == :ringing and apart_from != destination {
+      actions.has(:cancel(destination, cause))
+    }
+  }
+}
+
+// What the end of the call makes of a status.
+pub spec fn stopped(status: Status?, cause: CancelCause) -> Status? {
+  match status {
+    some(:waiting) => :skipped
+    some(:ringing) => :canceled(cause)
+    else => status
+  }
+}
