@@ -71,6 +71,18 @@ pub spec fn cancels_all(
   }
 }
 
+// Whether the cancellations that are new go to just those who were ringing and are now canceled.
+pub spec fn cancels_exactly(before: Switchboard, after: Switchboard, actions: [Action]) -> Bool {
+  every destination: Text {
+    every cause: CancelCause {
+      is_new =
+        before.status(destination) == :ringing and after.status(destination) == :canceled(cause)
+      actions.has(:cancel(destination, cause))
+        == (is_new or before.outbox.has(:cancel(destination, cause)))
+    }
+  }
+}
+
 // What the end of the call makes of a status.
 pub spec fn stopped(status: Status?, cause: CancelCause) -> Status? {
   match status {

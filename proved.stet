@@ -24,6 +24,12 @@ pub fn whole_call(plan: Plan, inputs: [Input]) -> Transcript {
     result.sent.count(action => action is :invite(invited) and invited == destination) <= 1
   }
 
+  // None is canceled twice, or without having been invited.
+  claim every destination: Text {
+    result.sent.count(action => action is :cancel(canceled, _) and canceled == destination)
+      <= if result.sent.has(:invite(destination)) { 1 } else { 0 }
+  }
+
   var call = Call.new(plan), sent = List<Action>(), accepted = List<Acceptance>()
   for input in inputs {
     invariant call.has_returned(sent) and call.deadline() == plan.give_up_after

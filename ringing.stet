@@ -8,7 +8,9 @@ pub module
 // A panic would leave the caller without an answer.
 must only panic explicitly
 
-import ./changes { cancels_all, ends_no_branch, invites_nobody, keeps_ended, only_invites }
+import ./changes {
+  cancels_all, cancels_exactly, ends_no_branch, invites_nobody, keeps_ended, moves, only_invites,
+}
 import ./choosing { best_refusal }
 import ./forwarding { Redirects, dead_end }
 import ./history
@@ -67,6 +69,7 @@ pub fn Call.new(take plan: Plan) -> Call {
 // Does whatever has come due by `now`.
 pub fn Call.advance(edit self, now: Duration) -> List<Action> {
   claim @has_returned(old @board.taken + result)
+  claim cancels_exactly(old @board, @board, result)
   claim if now >= @plan.give_up_after {
     @answer() is not none and cancels_all(old @board, result, :timed_out, apart_from: none)
   }
@@ -123,6 +126,22 @@ pub fn Call.report(edit self, now: Duration, from: Str, report: Report) -> List<
     cancels_all(old @board, result, :refused_elsewhere, apart_from: from)
   }
 
+  // So does any other report, once the deadline has come.
+  claim if succeeds
+      and now >= @deadline()
+      and report is :progress(_) | :redirected(_) | :refused(_) {
+    cancels_all(
+      old @board,
+      result,
+      :timed_out,
+      apart_from: if report is :progress(_) { none } else { from },
+    )
+  }
+
+  // Only a destination that's ringing is canceled, and never one as it wins.
+  claim if succeeds { cancels_exactly(old @board, @board, result) }
+  claim if succeeds and earlier is none and report is :accepted(_) { @board.status(from) == :won }
+
   // An ordinary refusal ends its own branch, and so does a redirect.
   claim if (old @board).status(from) == :ringing {
     match report {
@@ -177,6 +196,7 @@ pub fn Call.abandon(edit self, now: Duration) -> List<Action> {
   claim @has_returned(old @board.taken + result)
   claim @answer() == ((old self).answer() else :abandoned) and invites_nobody(old @board, @board)
   claim cancels_all(old @board, result, :abandoned, apart_from: none)
+  claim cancels_exactly(old @board, @board, result)
 
   @board.set_time(now)
   if @board.answer is none { @board.finish(:abandoned, cause: :abandoned) }
@@ -208,8 +228,10 @@ pub fn Call.branch(self, destination: Str) -> read Branch? {
 }
 
 fn Call.redirect(edit self, from: Str, targets: [Text]) {
-  claim if old @board.answer is not none { identical(self, old self) }
   claim only_invites(old @board, @board, apart_from: from)
+  claim if @is_out_of_time() { moves(old @board, @board, from, to: @board.status(from)) }
+  claim if (old @board).status(from) != :ringing { identical(self, old self) }
+  claim cancels_exactly(old @board, @board, @board.outbox)
   claim if (old @board).status(from) == :ringing {
     @board.status(from) is some(:redirected | :refused(_))
   }
@@ -225,6 +247,7 @@ fn Call.redirect(edit self, from: Str, targets: [Text]) {
   for target in targets {
     invariant @board.status(from) == :ringing and not @is_out_of_time()
     invariant only_invites(old @board, @board, apart_from: none)
+    invariant cancels_exactly(old @board, @board, @board.outbox)
 
     forward = if loops.has(target) { Forward.looped } else { @forward(from, target) }
     if forward is not :over_limit { @redirects.add(from, target) }
@@ -244,6 +267,7 @@ fn Call.forward(edit self, from: Str, target: Str) -> Forward {
   proved require not @is_out_of_time()
   claim only_invites(old @board, @board, apart_from: none)
   claim @board.status(from) == :ringing
+  claim cancels_exactly(old @board, @board, @board.outbox)
 
   if @board.was_invited(target) { return :already_invited }
   if @board.status(target) is none {
@@ -264,6 +288,7 @@ fn Call.catch_up(edit self) {
   }
 
   claim keeps_ended(old @board, @board)
+  claim cancels_exactly(old @board, @board, @board.outbox)
   claim (@board.answer is none) == @board.has_open_branch()
   claim if not @is_out_of_time() { ends_no_branch(old @board, @board, apart_from: none) }
   claim if not @is_out_of_time() and not (old @schedule).has_timeout_by(@board.now) {
@@ -287,6 +312,7 @@ fn Call.is_out_of_time(self) -> Bool { @board.now >= @plan.give_up_after }
 fn Call.run_schedule(edit self) {
   proved require not @is_out_of_time()
   claim keeps_ended(old @board, @board)
+  claim cancels_exactly(old @board, @board, @board.outbox)
   claim ends_no_branch(old @board, @board, apart_from: none)
   claim if not (old @schedule).has_timeout_by(@board.now) {
     only_invites(old @board, @board, apart_from: none)
@@ -306,6 +332,7 @@ fn Call.run_schedule(edit self) {
   spec before = @board
   for at, destination in started {
     invariant only_invites(before, @board, apart_from: none)
+    invariant cancels_exactly(old @board, @board, @board.outbox)
     invariant @schedule.timers_left() <= timers + at
     invariant if (old @board).is_exhausted() { @board.is_exhausted() }
 
@@ -319,6 +346,7 @@ fn Call.run_schedule(edit self) {
 fn Call.invite(edit self, destination: Str) {
   proved require not @is_out_of_time()
   claim only_invites(old @board, @board, apart_from: none)
+  claim cancels_exactly(old @board, @board, @board.outbox)
 
   if @board.invite(destination) and @board.roster.branches[destination].ring_for is some(limit) {
     @schedule.add_timeout(destination, @board.now + limit)

@@ -20,6 +20,11 @@ pub fn Schedule.new(soonest_first: [Target]) -> Schedule {
 }
 
 pub fn Schedule.add_timeout(edit self, destination: Str, at: Duration) {
+  claim @timeouts.size == old @timeouts.size + 1
+  claim every timeout in @timeouts.items() {
+    timeout == Timeout { at, destination } or (old @timeouts).items().has(timeout)
+  }
+
   @timeouts.push(Timeout { at, destination }, is_sooner)
 }
 

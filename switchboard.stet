@@ -1,7 +1,7 @@
 // Keeps the branches and the final answer. Only this module can change those or issue an action, so
 // the call's rules hold whatever the code around it asks for.
 
-import ./changes { cancels_all, invites_nobody, moves, moves_nobody, stopped }
+import ./changes { cancels_all, cancels_exactly, invites_nobody, moves, moves_nobody, stopped }
 import ./history { Entry, Event, Status }
 import ./messages { Acceptance, Action, Answer, CancelCause }
 import ./plans { TimeLimit }
@@ -19,6 +19,7 @@ pub type Switchboard {
 }
   // The caller is sent the final answer once, and no other.
   claim @issued().count(action => action is :answer(_)) == if @answer is none { 0 } else { 1 }
+  claim if @answer is some(answer) { @issued().has(:answer(answer)) }
   claim every action in @issued() {
     if action is :answer(answer) { @answer == answer }
   }
@@ -26,6 +27,12 @@ pub type Switchboard {
   // No destination is invited twice.
   claim every destination: Text {
     invitations(@issued(), destination) == if @was_invited(destination) { 1 } else { 0 }
+  }
+
+  // No destination is canceled twice, or before it's invited, and a cancellation ends its branch.
+  claim every destination: Text {
+    has_ended = @was_invited(destination) and not @is_open(destination)
+    cancellations(@issued(), destination) <= if has_ended { 1 } else { 0 }
   }
 
   // Only an acceptance that has lost is hung up.
@@ -49,12 +56,21 @@ pub spec fn Switchboard.has_open_branch(self) -> Bool {
   any destination: Text { @is_open(destination) }
 }
 
+// When a destination's time to ring would be up, if it were invited now.
+pub spec fn Switchboard.time_up(self, destination: Str) -> Duration? {
+  @now + try @roster.branches.get(destination)?.ring_for
+}
+
 pub spec fn Switchboard.has_rung_out(self, destination: Text, by: Duration) -> Bool {
   @rings_until.get(destination) is some(some(at)) and at <= by
 }
 
 pub spec fn invitations(actions: [Action], destination: Str) -> Int {
   actions.count(action => action is :invite(invited) and invited == destination)
+}
+
+pub spec fn cancellations(actions: [Action], destination: Str) -> Int {
+  actions.count(action => action is :cancel(canceled, _) and canceled == destination)
 }
 
 pub fn Switchboard.new() -> Switchboard { Switchboard {} }
@@ -111,13 +127,19 @@ pub fn Switchboard.invite(edit self, destination: Str) -> Bool {
   claim result == ((old self).status(destination) == :waiting)
   claim if result {
     moves(old self, self, destination, to: :ringing)
+      and @outbox == old @outbox + [:invite(destination)]
   } else {
     identical(self, old self)
   }
 
+  claim if result {
+    @rings_until.get(destination) == some(@time_up(destination)) and every other: Text {
+      other == destination or @rings_until.get(other) == (old @rings_until).get(other)
+    }
+  }
+
   if @status(destination) != :waiting { return false }
-  spec until = @roster.branches[destination].ring_for.map(limit => @now + limit)
-  @rings_until = proof_only(@rings_until.with_entry(destination, until))
+  @rings_until = proof_only(@rings_until.with_entry(destination, @time_up(destination)))
   @roster.set_status(destination, :ringing)
   @outbox.push(:invite(destination))
   @record(destination, :invited)
@@ -178,6 +200,8 @@ pub fn Switchboard.refuse_for_everyone(edit self, destination: Str, refusal: Ref
   claim @answer == (old @answer else :refused_for_everyone(destination, refusal))
   claim invites_nobody(old self, self)
   claim cancels_all(old self, @outbox, :refused_elsewhere, apart_from: destination)
+  claim cancels_exactly(old self, self, @outbox)
+  claim if old @answer is none { @status(destination) == :refused(refusal) }
 
   if @answer is not none { return }
   @roster.set_status(destination, :refused(refusal))
@@ -191,6 +215,8 @@ pub fn Switchboard.accept(edit self, acceptance: Acceptance) {
   claim @answer == (old @answer else :accepted(acceptance)) and invites_nobody(old self, self)
   claim @answer == :accepted(acceptance) or @outbox.has(:hang_up(acceptance))
   claim cancels_all(old self, @outbox, :accepted_elsewhere, apart_from: acceptance.destination)
+  claim cancels_exactly(old self, self, @outbox)
+  claim if old @answer is none { @status(acceptance.destination) == :won }
 
   Acceptance { destination, session } = acceptance
   if @answer is none {
@@ -209,6 +235,7 @@ pub fn Switchboard.finish(edit self, answer: Answer, cause: CancelCause) {
   require @answer is none
   claim @answer == answer and invites_nobody(old self, self)
   claim cancels_all(old self, @outbox, cause, apart_from: none)
+  claim cancels_exactly(old self, self, @outbox)
   claim every other: Text { @status(other) == stopped((old self).status(other), cause) }
 
   destinations = @roster.branches.keys()
@@ -218,12 +245,7 @@ pub fn Switchboard.finish(edit self, answer: Answer, cause: CancelCause) {
       @status(other) == was or @status(other) == stopped(was, cause)
     }
 
-    invariant every other: Text {
-      if (old self).status(other) == :ringing {
-        @status(other) == :ringing or @outbox.has(:cancel(other, cause))
-      }
-    }
-
+    invariant cancels_exactly(old self, self, @outbox)
     invariant every other: Text {
       if @is_open(other) { destinations[at..].has(other) }
     }
