@@ -48,7 +48,7 @@ pub spec fn keeps_ended(before: Switchboard, after: Switchboard) -> Bool {
 pub spec fn only_invites(before: Switchboard, after: Switchboard, apart_from: Str?) -> Bool {
   every destination: Text {
     if after.status(destination) != before.status(destination) and apart_from != destination {
-      not before.was_invited(destination)
+      (before.status(destination) is none | some(:waiting))
         and after.status(destination) == :ringing
         and not after.has_rung_out(destination, by: after.now)
     } else {

@@ -3,19 +3,21 @@
 import ./history { Branch, Status }
 import ./messages { Answer }
 import ./refusals { Refusal }
+import ./switchboard { Switchboard }
 
 // Answers with the most useful refusal. A tie goes to the earlier branch, so that it isn't decided
 // by who happened to reply first.
 pub fn best_refusal(branches: [Branch]) -> Answer {
   claim match result {
-    :refused(by, best) => branches.any(branch => branch.destination == by and offers(branch, best))
+    :refused(by, best) =>
+      branches.any(branch => branch.destination == by and offers(branch.status, best))
     :nobody_invited => true
     else => false
   }
 
   claim every branch in branches {
     every other: Refusal {
-      if offers(branch, other) {
+      if offers(branch.status, other) {
         result is :refused(_, best) and best.reason.rank <= other.reason.rank
       }
     }
@@ -41,7 +43,24 @@ fn refusal_of(status: Status) -> Refusal? {
 }
 
 // A branch offers the refusal that it ended with, or `no_answer` if it said nothing in time.
-pub spec fn offers(branch: Branch, refusal: Refusal) -> Bool {
-  is_silent = branch.status is :ringing | :canceled(:timed_out)
-  branch.status == :refused(refusal) or (is_silent and refusal == Refusal { reason: :no_answer })
+pub spec fn offers(status: Status?, refusal: Refusal) -> Bool {
+  is_silent = status is some(:ringing | :canceled(:timed_out))
+  status == :refused(refusal) or (is_silent and refusal == Refusal { reason: :no_answer })
+}
+
+// Whether the answer is a refusal that its destination offers, and no branch offers a better one.
+pub spec fn is_most_useful(answer: Answer, board: Switchboard) -> Bool {
+  is_offered = match answer {
+    :refused(by, best) => offers(board.status(by), best)
+    :nobody_invited => true
+    else => false
+  }
+
+  is_offered and every destination: Text {
+    every other: Refusal {
+      if offers(board.status(destination), other) {
+        answer is :refused(_, best) and best.reason.rank <= other.reason.rank
+      }
+    }
+  }
 }

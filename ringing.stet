@@ -11,7 +11,7 @@ must only panic explicitly
 import ./changes {
   cancels_all, cancels_exactly, ends_no_branch, invites_nobody, keeps_ended, moves, only_invites,
 }
-import ./choosing { best_refusal }
+import ./choosing { best_refusal, is_most_useful }
 import ./forwarding { Redirects, dead_end }
 import ./history
 import ./messages
@@ -82,6 +82,12 @@ pub fn Call.advance(edit self, now: Duration) -> List<Action> {
     ends_no_branch(old @board, @board, apart_from: none)
   }
 
+  // No refusal is forgotten, and if this ends the call, the caller hears the most useful one.
+  claim keeps_ended(old @board, @board)
+  claim if (old self).answer() is none and @answer() is some(answer) {
+    is_most_useful(answer, @board)
+  }
+
   // Following `next_due()` gets somewhere.
   claim if (old self).next_due() is some(due) and now >= due {
     @timers_left() < (old self).timers_left()
@@ -97,6 +103,7 @@ pub fn Call.advance(edit self, now: Duration) -> List<Action> {
 pub fn Call.report(edit self, now: Duration, from: Str, report: Report) -> List<Action>
     fails NotInvited {
   spec earlier = (old self).answer()
+  spec is_ordinary = report is :progress(_) | :redirected(_) | :refused(_)
 
   claim fails == not (old @board).issued().has(:invite(from))
   claim if fails { identical(self, old self) } else { @has_returned(old @board.taken + result) }
@@ -127,9 +134,7 @@ pub fn Call.report(edit self, now: Duration, from: Str, report: Report) -> List<
   }
 
   // So does any other report, once the deadline has come.
-  claim if succeeds
-      and now >= @deadline()
-      and report is :progress(_) | :redirected(_) | :refused(_) {
+  claim if succeeds and now >= @deadline() and is_ordinary {
     cancels_all(
       old @board,
       result,
@@ -162,6 +167,12 @@ pub fn Call.report(edit self, now: Duration, from: Str, report: Report) -> List<
 
   // The caller waits for just as long as any branch is open.
   claim if succeeds { (@answer() is none) == @board.has_open_branch() }
+
+  // No ordinary report erases a refusal. If one ends the call, the caller hears the most useful.
+  claim if is_ordinary { keeps_ended(old @board, @board) }
+  claim if is_ordinary and earlier is none and @answer() is some(answer) {
+    is_most_useful(answer, @board)
+  }
 
   // Unless something else has come due, an ordinary refusal ends no branch but its own.
   claim if report is :refused(_)
@@ -289,6 +300,10 @@ fn Call.catch_up(edit self) {
 
   claim keeps_ended(old @board, @board)
   claim cancels_exactly(old @board, @board, @board.outbox)
+  claim if old @board.answer is none and @board.answer is some(answer) {
+    is_most_useful(answer, @board)
+  }
+
   claim (@board.answer is none) == @board.has_open_branch()
   claim if not @is_out_of_time() { ends_no_branch(old @board, @board, apart_from: none) }
   claim if not @is_out_of_time() and not (old @schedule).has_timeout_by(@board.now) {
@@ -303,8 +318,17 @@ fn Call.catch_up(edit self) {
   if @board.answer is not none { return }
   if not @is_out_of_time() { @run_schedule() }
   if @is_out_of_time() or @board.is_exhausted() {
-    @board.finish(best_refusal(@branches()), cause: :timed_out)
+    @board.finish(@best_refusal(), cause: :timed_out)
   }
+}
+
+fn Call.best_refusal(self) -> Answer {
+  claim is_most_useful(result, @board)
+
+  branches = @branches()
+  prove every branch in branches { @board.status(branch.destination) == branch.status }
+  prove every _, branch in @board.roster.branches { branches.has(branch) }
+  best_refusal(branches)
 }
 
 fn Call.is_out_of_time(self) -> Bool { @board.now >= @plan.give_up_after }
