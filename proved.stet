@@ -11,6 +11,7 @@ pub data Transcript { sent: List<Action>, accepted: List<Acceptance>, waited_unt
 // Gives a call any inputs at all, and then follows `next_due()` until that's none.
 pub fn whole_call(plan: Plan, inputs: [Input]) -> Transcript {
   // The caller gets exactly one final answer, and nobody has to wait past the deadline for it.
+  claim terminates
   claim result.waited_until <= plan.give_up_after
   claim result.sent.count(action => action is :answer(_)) == 1
 

@@ -5,8 +5,9 @@
 
 pub module
 
-// A panic would leave the caller without an answer.
+// A panic or an endless loop would leave the caller without an answer.
 must only panic explicitly
+must terminate
 
 import ./changes {
   cancels_all, cancels_exactly, ends_no_branch, invites_nobody, keeps_ended, moves, only_invites,
