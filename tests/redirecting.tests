@@ -59,6 +59,15 @@ test "a loop doesn't stop the rest of a redirect" {
   expect call.report(2s, "home", :refused(busy)) == [:answer(:refused("home", busy))]
 }
 
+test "a redirect that looped can be part of another loop" {
+  var call = ring_all(["desk"])
+  _ = call.report(1s, "desk", :redirected(["home", "car"]))
+  _ = call.report(2s, "home", :redirected(["desk"]))
+  _ = call.report(3s, "car", :redirected(["home"]))
+  expect history_of(call, "car").last() == (3s, :forwarded_to("home", :looped))
+  expect call.branch("car")?.status == :refused(looped)
+}
+
 test "a redirect to nobody is a refusal" {
   var call = ring_all(["desk"])
   _ = call.report(1s, "desk", :redirected([]))
