@@ -21,6 +21,17 @@ pub spec fn invites_nobody(before: Switchboard, after: Switchboard) -> Bool {
   }
 }
 
+// Whether no branch is added, and whoever had been invited still counts as invited.
+pub spec fn adds_no_branch(before: Switchboard, after: Switchboard) -> Bool {
+  every destination: Text {
+    if before.status(destination) is none {
+      after.status(destination) is none
+    } else {
+      after.was_invited(destination) or not before.was_invited(destination)
+    }
+  }
+}
+
 // Whether every open branch stays open, apart from one at most, and those that are canceled because
 // their own time to ring is up.
 pub spec fn ends_no_branch(before: Switchboard, after: Switchboard, apart_from: Str?) -> Bool {

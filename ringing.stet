@@ -10,7 +10,8 @@ must only panic explicitly
 must terminate
 
 import ./changes {
-  cancels_all, cancels_exactly, ends_no_branch, invites_nobody, keeps_ended, moves, only_invites,
+  adds_no_branch, cancels_all, cancels_exactly, ends_no_branch, invites_nobody, keeps_ended, moves,
+  only_invites,
 }
 import ./choosing { best_refusal, is_most_useful }
 import ./forwarding { Redirects, dead_end }
@@ -56,6 +57,14 @@ pub unique type Call {
   unplanned: Size = 0,
 }
   claim @schedule.agrees_with(@board)
+
+  // Nobody is skipped, wins or is hung up while the caller is waiting, and only a timeout cancels.
+  claim if @board.answer is none {
+    every destination: Text {
+      @board.status(destination) is none
+        | some(:waiting | :ringing | :redirected | :refused(_) | :canceled(:timed_out))
+    }
+  }
 
 // Nobody is invited until the first `advance`.
 pub fn Call.new(take plan: Plan) -> Call {
@@ -166,6 +175,15 @@ pub fn Call.report(edit self, now: Duration, from: Str, report: Report) -> List<
     }
   }
 
+  // A redirect that comes in time is followed and remembered, and no other report counts as one.
+  claim if report is :redirected(targets)
+      and (old @board).status(from) == :ringing
+      and max(now, old @board.now) < @deadline() {
+    @has_followed(from, targets, old @redirects) and @remembers(from, targets, old @redirects)
+  } else {
+    identical(@redirects, old @redirects)
+  }
+
   // The caller waits for just as long as any branch is open.
   claim if succeeds { (@answer() is none) == @board.has_open_branch() }
 
@@ -248,6 +266,12 @@ fn Call.redirect(edit self, from: Str, targets: [Text]) {
     @board.status(from) is some(:redirected | :refused(_))
   }
 
+  claim if (old @board).status(from) == :ringing and not @is_out_of_time() {
+    @has_followed(from, targets, old @redirects) and @remembers(from, targets, old @redirects)
+  } else {
+    identical(@redirects, old @redirects)
+  }
+
   if @board.status(from) != :ringing { return }
   if @is_out_of_time() {
     @board.refuse(from, Refusal { reason: :no_answer })
@@ -256,7 +280,16 @@ fn Call.redirect(edit self, from: Str, targets: [Text]) {
 
   loops = @redirects.loops(from, targets)
   var forwards = List<Forward>()
-  for target in targets {
+  for at, target in targets {
+    invariant @remembers(from, targets[..at], old @redirects) and forwards.size == at
+    invariant every i in 0..at {
+      match forwards[i] {
+        :looped => loops.has(targets[i])
+        :over_limit => not loops.has(targets[i]) and @has_no_room_for(targets[i])
+        :invited | :already_invited => not loops.has(targets[i]) and @board.was_invited(targets[i])
+      }
+    }
+
     invariant @board.status(from) == :ringing and not @is_out_of_time()
     invariant only_invites(old @board, @board, apart_from: none)
     invariant cancels_exactly(old @board, @board, @board.outbox)
@@ -279,6 +312,17 @@ fn Call.forward(edit self, from: Str, target: Str) -> Forward {
   proved require not @is_out_of_time()
   claim only_invites(old @board, @board, apart_from: none)
   claim @board.status(from) == :ringing
+  claim match result {
+    :looped => false
+    :over_limit => @has_no_room_for(target)
+    :invited | :already_invited => @board.was_invited(target)
+  }
+
+  claim moves(old @board, @board, target, to: @board.status(target))
+  claim every other: Text {
+    if (old self).has_no_room_for(other) { @has_no_room_for(other) }
+  }
+
   claim cancels_exactly(old @board, @board, @board.outbox)
 
   if @board.was_invited(target) { return :already_invited }
@@ -305,6 +349,7 @@ fn Call.catch_up(edit self) {
     is_most_useful(answer, @board)
   }
 
+  claim adds_no_branch(old @board, @board)
   claim (@board.answer is none) == @board.has_open_branch()
   claim if not @is_out_of_time() { ends_no_branch(old @board, @board, apart_from: none) }
   claim if not @is_out_of_time() and not (old @schedule).has_timeout_by(@board.now) {
@@ -338,6 +383,7 @@ fn Call.run_schedule(edit self) {
   proved require not @is_out_of_time()
   claim keeps_ended(old @board, @board)
   claim cancels_exactly(old @board, @board, @board.outbox)
+  claim adds_no_branch(old @board, @board)
   claim ends_no_branch(old @board, @board, apart_from: none)
   claim if not (old @schedule).has_timeout_by(@board.now) {
     only_invites(old @board, @board, apart_from: none)
@@ -358,6 +404,7 @@ fn Call.run_schedule(edit self) {
   for at, destination in started {
     invariant only_invites(before, @board, apart_from: none)
     invariant cancels_exactly(old @board, @board, @board.outbox)
+    invariant adds_no_branch(old @board, @board)
     invariant @schedule.timers_left() <= timers + at
     invariant if (old @board).is_exhausted() { @board.is_exhausted() }
 
@@ -372,6 +419,16 @@ fn Call.invite(edit self, destination: Str) {
   proved require not @is_out_of_time()
   claim only_invites(old @board, @board, apart_from: none)
   claim cancels_exactly(old @board, @board, @board.outbox)
+  claim moves(
+    old @board,
+    @board,
+    destination,
+    to: if (old @board).status(destination) == :waiting {
+      :ringing
+    } else {
+      (old @board).status(destination)
+    },
+  )
 
   if @board.invite(destination) and @board.roster.branches[destination].ring_for is some(limit) {
     @schedule.add_timeout(destination, @board.now + limit)
@@ -395,3 +452,38 @@ pub spec fn Call.timers_left(self) -> Int {
 }
 
 pub spec fn Call.deadline(self) -> Duration { @plan.give_up_after }
+
+// Whether each target of a redirect has been invited, unless it leads back to the sender by the
+// `earlier` redirects or is over the limit, and the sender's status says if none of them goes on.
+spec fn Call.has_followed(self, from: Str, targets: [Text], earlier: Redirects) -> Bool {
+  status: Status = if any target in targets {
+    @board.was_invited(target) and not earlier.leads(target, from)
+  } {
+    :redirected
+  } else if any target in targets { earlier.leads(target, from) } {
+    :refused(Refusal { reason: :forwarding_loop })
+  } else {
+    :refused(Refusal { reason: if targets.is_empty() { :not_found } else { :forwarding_limit } })
+  }
+
+  @board.status(from) == status and every target in targets {
+    @board.was_invited(target) or earlier.leads(target, from) or @has_no_room_for(target)
+  }
+}
+
+// Whether the call knows of the `earlier` redirects and this one, apart from what was over the
+// limit.
+spec fn Call.remembers(self, from: Str, targets: [Text], earlier: Redirects) -> Bool {
+  every sender: Text {
+    every target: Text {
+      is_new = sender == from
+        and targets.has(target)
+        and (@board.was_invited(target) or earlier.leads(target, from))
+      @redirects.has(sender, target) == (is_new or earlier.has(sender, target))
+    }
+  }
+}
+
+spec fn Call.has_no_room_for(self, target: Str) -> Bool {
+  @board.status(target) is none and @plan.max_unplanned is some(limit) and @unplanned >= limit
+}
