@@ -11,7 +11,9 @@ pub fn best_refusal(branches: [Branch]) -> Answer {
   claim match result {
     :refused(by, best) =>
       branches.any(branch => branch.destination == by and offers(branch.status, best))
-    :nobody_invited => true
+    :nobody_invited => every branch in branches {
+      branch.status is not (:ringing | :refused(_) | :canceled(:timed_out))
+    }
     else => false
   }
 
@@ -49,10 +51,11 @@ pub spec fn offers(status: Status?, refusal: Refusal) -> Bool {
 }
 
 // Whether the answer is a refusal that its destination offers, and no branch offers a better one.
+// It may only be `nobody_invited` if that's true.
 pub spec fn is_most_useful(answer: Answer, board: Switchboard) -> Bool {
   is_offered = match answer {
     :refused(by, best) => offers(board.status(by), best)
-    :nobody_invited => true
+    :nobody_invited => every destination: Text { not board.was_invited(destination) }
     else => false
   }
 

@@ -25,6 +25,14 @@ pub spec fn Redirects.leads(self, from: Str, to: Str) -> Bool {
   any steps: Steps { @leads_within(from, to, steps) }
 }
 
+pub spec fn Redirects.keeps_chains_of(self, earlier: Redirects) -> Bool {
+  every from: Text {
+    every to: Text {
+      if earlier.leads(from, to) { @leads(from, to) }
+    }
+  }
+}
+
 // Unlike an Int in code, this count has no limit.
 spec data Steps { count: Int }
 
@@ -46,8 +54,11 @@ pub fn Redirects.add(edit self, from: Str, to: Str) {
     }
   }
 
+  claim @keeps_chains_of(old self)
+
   @senders.add(from)
   @senders_to.get_or_insert(to, []).push(from)
+  proof chains_are_kept(old self, self)
 }
 
 // Returns the targets that lead back to `from`, so that redirecting to them would close a loop.

@@ -9,6 +9,8 @@ pub module
 must only panic explicitly
 must terminate
 
+part proofs/ringing
+
 import ./changes {
   adds_no_branch, cancels_all, cancels_exactly, ends_no_branch, invites_nobody, keeps_ended, moves,
   only_invites,
@@ -65,6 +67,9 @@ pub unique type Call {
         | some(:waiting | :ringing | :redirected | :refused(_) | :canceled(:timed_out))
     }
   }
+
+  // Redirects never just go round in a circle, which would leave nothing to tell the caller.
+  claim if @board.answer is none { all_lead_somewhere(@board, @redirects) }
 
 // Nobody is invited until the first `advance`.
 pub fn Call.new(take plan: Plan) -> Call {
@@ -281,6 +286,8 @@ fn Call.redirect(edit self, from: Str, targets: [Text]) {
   loops = @redirects.loops(from, targets)
   var forwards = List<Forward>()
   for at, target in targets {
+    invariant all_lead_somewhere(@board, old @redirects)
+      and @redirects.keeps_chains_of(old @redirects)
     invariant @remembers(from, targets[..at], old @redirects) and forwards.size == at
     invariant every i in 0..at {
       match forwards[i] {
@@ -302,7 +309,17 @@ fn Call.redirect(edit self, from: Str, targets: [Text]) {
 
   match dead_end(forwards) {
     some(reason) => @board.refuse(from, Refusal { reason })
-    none => @board.hand_over(from)
+    none => {
+      spec before = @board
+      @board.hand_over(from)
+      prove every target in targets {
+        if before.was_invited(target) and not (old @redirects).leads(target, from) {
+          all_lead_somewhere(@board, @redirects)
+        }
+      } by {
+        target_carries_on(before, @board, old @redirects, @redirects, from, target)
+      }
+    }
   }
 }
 
@@ -369,12 +386,20 @@ fn Call.catch_up(edit self) {
 }
 
 fn Call.best_refusal(self) -> Answer {
+  proved require @board.answer is none
   claim is_most_useful(result, @board)
 
   branches = @branches()
   prove every branch in branches { @board.status(branch.destination) == branch.status }
   prove every _, branch in @board.roster.branches { branches.has(branch) }
-  best_refusal(branches)
+  answer = best_refusal(branches)
+  prove every destination: Text {
+    if answer is :nobody_invited and @board.was_invited(destination) {
+      @board.status(destination) == :redirected
+    }
+  }
+
+  answer
 }
 
 fn Call.is_out_of_time(self) -> Bool { @board.now >= @plan.give_up_after }
@@ -486,4 +511,17 @@ spec fn Call.remembers(self, from: Str, targets: [Text], earlier: Redirects) -> 
 
 spec fn Call.has_no_room_for(self, target: Str) -> Bool {
   @board.status(target) is none and @plan.max_unplanned is some(limit) and @unplanned >= limit
+}
+
+spec fn all_lead_somewhere(board: Switchboard, redirects: Redirects) -> Bool {
+  every from: Text {
+    if board.status(from) == :redirected { leads_somewhere(board, redirects, from) }
+  }
+}
+
+// Whether a destination leads to one that has been invited, and hasn't handed the call on.
+spec fn leads_somewhere(board: Switchboard, redirects: Redirects, from: Str) -> Bool {
+  any end: Text {
+    redirects.leads(from, end) and board.was_invited(end) and board.status(end) != :redirected
+  }
 }

@@ -61,3 +61,66 @@ proof fn none_is_missed_within(redirects: Redirects, found: Set<Text>, goal: Str
     none_is_missed_within(redirects, found, goal, Steps { count: steps.count - 1 })
   }
 }
+
+pub proof fn chains_join(redirects: Redirects, via: Str, to: Str) {
+  require redirects.leads(via, to)
+  claim every from: Text {
+    if redirects.leads(from, via) { redirects.leads(from, to) }
+  }
+
+  prove every steps: Steps {
+    every from: Text {
+      if redirects.leads_within(from, via, steps) { redirects.leads(from, to) }
+    }
+  } by {
+    chains_join_within(redirects, redirects, via, to, steps)
+  }
+}
+
+proof fn chains_are_kept(earlier: Redirects, later: Redirects) {
+  require every from: Text {
+    every next: Text {
+      if earlier.has(from, next) { later.has(from, next) }
+    }
+  }
+
+  claim later.keeps_chains_of(earlier)
+
+  prove every to: Text {
+    every steps: Steps {
+      every from: Text {
+        if earlier.leads_within(from, to, steps) { later.leads(from, to) }
+      }
+    }
+  } by {
+    leads_to_itself(later, to)
+    chains_join_within(earlier, later, to, to, steps)
+  }
+}
+
+proof fn chains_join_within(earlier: Redirects, later: Redirects, via: Str, to: Str, steps: Steps) {
+  require every from: Text {
+    every next: Text {
+      if earlier.has(from, next) { later.has(from, next) }
+    }
+  }
+
+  require later.leads(via, to)
+  claim every from: Text {
+    if earlier.leads_within(from, via, steps) { later.leads(from, to) }
+  }
+
+  decreases max(steps.count, 0)
+
+  if steps.count > 0 {
+    chains_join_within(earlier, later, via, to, Steps { count: steps.count - 1 })
+  }
+
+  prove every from: Text {
+    every next: Text {
+      if later.has(from, next) and later.leads(next, to) { later.leads(from, to) }
+    }
+  } by {
+    one_step_back(later, from, next, to)
+  }
+}
