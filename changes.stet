@@ -94,6 +94,13 @@ pub spec fn cancels_exactly(before: Switchboard, after: Switchboard, actions: [A
   }
 }
 
+// Whether each history has only been added to.
+pub spec fn keeps_histories(before: Switchboard, after: Switchboard) -> Bool {
+  every destination: Text {
+    before.history(destination).is_prefix_of(after.history(destination))
+  }
+}
+
 // What the end of the call makes of a status.
 pub spec fn stopped(status: Status?, cause: CancelCause) -> Status? {
   match status {

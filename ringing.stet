@@ -12,8 +12,8 @@ must terminate
 part proofs/ringing
 
 import ./changes {
-  adds_no_branch, cancels_all, cancels_exactly, ends_no_branch, invites_nobody, keeps_ended, moves,
-  only_invites,
+  adds_no_branch, cancels_all, cancels_exactly, ends_no_branch, invites_nobody, keeps_ended,
+  keeps_histories, moves, only_invites,
 }
 import ./choosing { best_refusal, is_most_useful }
 import ./forwarding { Redirects, dead_end }
@@ -71,6 +71,9 @@ pub unique type Call {
   // Redirects never just go round in a circle, which would leave nothing to tell the caller.
   claim if @board.answer is none { all_lead_somewhere(@board, @redirects) }
 
+  // Nothing that's in a history is ever changed or lost.
+  claim every method { keeps_histories(old @board, @board) }
+
 // Nobody is invited until the first `advance`.
 pub fn Call.new(take plan: Plan) -> Call {
   claim result.has_returned([]) and result.answer() is none
@@ -123,6 +126,12 @@ pub fn Call.report(edit self, now: Duration, from: Str, report: Report) -> List<
   claim fails == not (old @board).issued().has(:invite(from))
   claim if fails { identical(self, old self) } else { @has_returned(old @board.taken + result) }
   claim if succeeds and now >= @plan.give_up_after { @answer() is not none }
+
+  // Every report goes into its sender's history, even if that branch has ended.
+  claim if succeeds {
+    @board.history(from).get((old @board).history(from).size)
+      == Entry { at: max(now, old @board.now), event: :reported(report) }
+  }
 
   // The first acceptance wins, and any other is hung up.
   claim if succeeds and report is :accepted(session) {
@@ -288,6 +297,7 @@ fn Call.redirect(edit self, from: Str, targets: [Text]) {
   for at, target in targets {
     invariant all_lead_somewhere(@board, old @redirects)
       and @redirects.keeps_chains_of(old @redirects)
+    invariant keeps_histories(old @board, @board)
     invariant @remembers(from, targets[..at], old @redirects) and forwards.size == at
     invariant every i in 0..at {
       match forwards[i] {
@@ -430,6 +440,7 @@ fn Call.run_schedule(edit self) {
     invariant only_invites(before, @board, apart_from: none)
     invariant cancels_exactly(old @board, @board, @board.outbox)
     invariant adds_no_branch(old @board, @board)
+    invariant keeps_histories(old @board, @board)
     invariant @schedule.timers_left() <= timers + at
     invariant if (old @board).is_exhausted() { @board.is_exhausted() }
 

@@ -1,7 +1,9 @@
 // Keeps the branches and the final answer. Only this module can change those or issue an action, so
 // the call's rules hold whatever the code around it asks for.
 
-import ./changes { cancels_all, cancels_exactly, invites_nobody, moves, moves_nobody, stopped }
+import ./changes {
+  cancels_all, cancels_exactly, invites_nobody, keeps_histories, moves, moves_nobody, stopped,
+}
 import ./history { Entry, Event, Status }
 import ./messages { Acceptance, Action, Answer, CancelCause }
 import ./plans { TimeLimit }
@@ -45,8 +47,15 @@ pub type Switchboard {
     every destination: Text { not @is_open(destination) }
   }
 
+  // Nothing that's in a history is ever changed or lost.
+  claim every method { keeps_histories(old self, self) }
+
 // Every action so far, in order.
 pub spec fn Switchboard.issued(self) -> [Action] { @taken + @outbox }
+
+pub spec fn Switchboard.history(self, destination: Str) -> [Entry] {
+  if @roster.branches.get(destination) is some(branch) { branch.history } else { [] }
+}
 
 pub spec fn Switchboard.is_open(self, destination: Str) -> Bool {
   @status(destination) is some(:waiting | :ringing)
@@ -118,6 +127,8 @@ pub fn Switchboard.add(edit self, destination: Str, ring_for: TimeLimit?) {
 pub fn Switchboard.record(edit self, destination: Str, take event: Event) {
   require @roster.branches.has(destination)
   claim moves_nobody(old self, self)
+  claim @history(destination)
+    == (old self).history(destination) + [Entry { at: @now, event: old event }]
 
   @roster.record(destination, Entry { at: @now, event })
 }
@@ -245,7 +256,7 @@ pub fn Switchboard.finish(edit self, answer: Answer, cause: CancelCause) {
       @status(other) == was or @status(other) == stopped(was, cause)
     }
 
-    invariant cancels_exactly(old self, self, @outbox)
+    invariant cancels_exactly(old self, self, @outbox) and keeps_histories(old self, self)
     invariant every other: Text {
       if @is_open(other) { destinations[at..].has(other) }
     }
