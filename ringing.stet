@@ -77,6 +77,11 @@ pub unique type Call {
 // Nobody is invited until the first `advance`.
 pub fn Call.new(take plan: Plan) -> Call {
   claim result.has_returned([]) and result.answer() is none
+  claim result.board.now == 0s and identical(result.redirects, Redirects.new())
+  claim every destination: Text {
+    is_planned = (old plan).targets.any(target => target.destination == destination)
+    result.board.status(destination) == if is_planned { :waiting } else { none }
+  }
 
   soonest_first = plan.targets.sorted_by(target => target.delay)
   var board = Switchboard.new()
@@ -86,8 +91,8 @@ pub fn Call.new(take plan: Plan) -> Call {
 
 // Does whatever has come due by `now`.
 pub fn Call.advance(edit self, now: Duration) -> List<Action> {
-  claim @has_returned(old @board.taken + result)
-  claim cancels_exactly(old @board, @board, result)
+  claim @has_returned(old @board.taken + result) and @board.now == max(now, old @board.now)
+  claim cancels_exactly(old @board, @board, result) and identical(@redirects, old @redirects)
   claim if now >= @plan.give_up_after {
     @answer() is not none and cancels_all(old @board, result, :timed_out, apart_from: none)
   }
@@ -125,6 +130,7 @@ pub fn Call.report(edit self, now: Duration, from: Str, report: Report) -> List<
 
   claim fails == not (old @board).issued().has(:invite(from))
   claim if fails { identical(self, old self) } else { @has_returned(old @board.taken + result) }
+  claim if succeeds { @board.now == max(now, old @board.now) }
   claim if succeeds and now >= @plan.give_up_after { @answer() is not none }
 
   // Every report goes into its sender's history, even if that branch has ended.
@@ -145,7 +151,9 @@ pub fn Call.report(edit self, now: Duration, from: Str, report: Report) -> List<
 
   // A refusal for everyone is the final answer, and nobody is invited on the way to it.
   claim if succeeds and earlier is none and report is :refused_for_everyone(refusal) {
-    @answer() == :refused_for_everyone(from, refusal) and invites_nobody(old @board, @board)
+    @answer() == :refused_for_everyone(from, refusal)
+      and invites_nobody(old @board, @board)
+      and @board.status(from) == :refused(refusal)
   }
 
   // Either of those cancels everyone else who is ringing.
@@ -237,7 +245,7 @@ pub fn Call.report(edit self, now: Duration, from: Str, report: Report) -> List<
 
 // Ends the call because the caller has left. It does nothing if there's a final answer already.
 pub fn Call.abandon(edit self, now: Duration) -> List<Action> {
-  claim @has_returned(old @board.taken + result)
+  claim @has_returned(old @board.taken + result) and @board.now == max(now, old @board.now)
   claim @answer() == ((old self).answer() else :abandoned) and invites_nobody(old @board, @board)
   claim cancels_all(old @board, result, :abandoned, apart_from: none)
   claim cancels_exactly(old @board, @board, result)
@@ -317,6 +325,18 @@ fn Call.redirect(edit self, from: Str, targets: [Text]) {
     forwards.push(forward)
   }
 
+  // The forwards tell the truth about the targets. Without these steps the proof is unsteady.
+  prove every i, target in targets {
+    is_loop = (old @redirects).leads(target, from)
+    (forwards[i] is :looped) == is_loop
+      and (forwards[i] is :invited | :already_invited)
+        == (@board.was_invited(target) and not is_loop)
+  }
+
+  prove forwards.has(:looped) == any_loops(targets, from, old @redirects)
+  prove (forwards.has(:invited) or forwards.has(:already_invited))
+    == any_goes_on(targets, from, old @redirects, @board)
+  prove targets.is_empty() or forwards.has(forwards[0])
   match dead_end(forwards) {
     some(reason) => @board.refuse(from, Refusal { reason })
     none => {
@@ -455,16 +475,11 @@ fn Call.invite(edit self, destination: Str) {
   proved require not @is_out_of_time()
   claim only_invites(old @board, @board, apart_from: none)
   claim cancels_exactly(old @board, @board, @board.outbox)
-  claim moves(
-    old @board,
-    @board,
-    destination,
-    to: if (old @board).status(destination) == :waiting {
-      :ringing
-    } else {
-      (old @board).status(destination)
-    },
-  )
+  claim if (old @board).status(destination) == :waiting {
+    moves(old @board, @board, destination, to: :ringing)
+  } else {
+    identical(self, old self)
+  }
 
   if @board.invite(destination) and @board.roster.branches[destination].ring_for is some(limit) {
     @schedule.add_timeout(destination, @board.now + limit)
@@ -492,11 +507,9 @@ pub spec fn Call.deadline(self) -> Duration { @plan.give_up_after }
 // Whether each target of a redirect has been invited, unless it leads back to the sender by the
 // `earlier` redirects or is over the limit, and the sender's status says if none of them goes on.
 spec fn Call.has_followed(self, from: Str, targets: [Text], earlier: Redirects) -> Bool {
-  status: Status = if any target in targets {
-    @board.was_invited(target) and not earlier.leads(target, from)
-  } {
+  status: Status = if any_goes_on(targets, from, earlier, @board) {
     :redirected
-  } else if any target in targets { earlier.leads(target, from) } {
+  } else if any_loops(targets, from, earlier) {
     :refused(Refusal { reason: :forwarding_loop })
   } else {
     :refused(Refusal { reason: if targets.is_empty() { :not_found } else { :forwarding_limit } })
@@ -505,6 +518,16 @@ spec fn Call.has_followed(self, from: Str, targets: [Text], earlier: Redirects) 
   @board.status(from) == status and every target in targets {
     @board.was_invited(target) or earlier.leads(target, from) or @has_no_room_for(target)
   }
+}
+
+spec fn any_goes_on(targets: [Text], from: Str, earlier: Redirects, board: Switchboard) -> Bool {
+  any target in targets {
+    board.was_invited(target) and not earlier.leads(target, from)
+  }
+}
+
+spec fn any_loops(targets: [Text], from: Str, earlier: Redirects) -> Bool {
+  any target in targets { earlier.leads(target, from) }
 }
 
 // Whether the call knows of the `earlier` redirects and this one, apart from what was over the

@@ -26,6 +26,13 @@ pub type Switchboard {
     if action is :answer(answer) { @answer == answer }
   }
 
+  // Only hang-ups come after it.
+  claim every later in 0..@issued().size {
+    every at in 0..later {
+      if @issued()[at] is :answer(_) { @issued()[later] is :hang_up(_) }
+    }
+  }
+
   // No destination is invited twice.
   claim every destination: Text {
     invitations(@issued(), destination) == if @was_invited(destination) { 1 } else { 0 }
