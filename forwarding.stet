@@ -65,12 +65,6 @@ pub fn Redirects.add(edit self, from: Str, to: Str) {
 pub fn Redirects.loops(self, from: Str, targets: [Text]) -> Set<Text> {
   claim every target in targets { result.has(target) == @leads(target, from) }
 
-  prove every target in targets {
-    if @leads(target, from) { target == from or @senders.has(target) }
-  } by {
-    has_a_first_step(self, target, from)
-  }
-
   proof leads_to_itself(self, from)
 
   // A target that has never redirected leads nowhere, so most redirects need no search.

@@ -419,10 +419,9 @@ fn Call.best_refusal(self) -> Answer {
   proved require @board.answer is none
   claim is_most_useful(result, @board)
 
-  branches = @branches()
-  prove every branch in branches { @board.status(branch.destination) == branch.status }
-  prove every _, branch in @board.roster.branches { branches.has(branch) }
-  answer = best_refusal(branches)
+  answer = best_refusal(@branches())
+
+  // With no refusal on offer, everyone invited would have redirected, and so would lead nowhere.
   prove every destination: Text {
     if answer is :nobody_invited and @board.was_invited(destination) {
       @board.status(destination) == :redirected
@@ -475,6 +474,7 @@ fn Call.invite(edit self, destination: Str) {
   proved require not @is_out_of_time()
   claim only_invites(old @board, @board, apart_from: none)
   claim cancels_exactly(old @board, @board, @board.outbox)
+  claim @schedule.timers_left() <= (old @schedule).timers_left() + 1
   claim if (old @board).status(destination) == :waiting {
     moves(old @board, @board, destination, to: :ringing)
   } else {

@@ -110,7 +110,6 @@ pub fn Switchboard.is_exhausted(self) -> Bool {
 
   spec first = @roster.branches.values().first_where(branch => branch.status is :waiting | :ringing)
   prove if first is some(branch) { @is_open(branch.destination) }
-  prove if first is none { @roster.ringing == 0 and @roster.waiting == 0 }
   @roster.ringing == 0 and @roster.waiting == 0
 }
 

@@ -11,8 +11,6 @@ spec fn Redirects.has_senders_in(self, found: Set<Text>, to: Str) -> Bool {
 
 pub proof fn leads_to_itself(redirects: Redirects, destination: Str) {
   claim redirects.leads(destination, destination)
-
-  prove redirects.leads_within(destination, destination, Steps { count: 0 })
 }
 
 pub proof fn one_step_back(redirects: Redirects, from: Text, next: Text, to: Str) {
@@ -22,13 +20,8 @@ pub proof fn one_step_back(redirects: Redirects, from: Text, next: Text, to: Str
   prove every steps: Steps {
     if redirects.leads_within(next, to, steps) { redirects.leads(from, to) }
   } by {
-    prove redirects.leads_within(next, to, Steps { count: max(steps.count, 0) })
     prove redirects.leads_within(from, to, Steps { count: max(steps.count, 0) + 1 })
   }
-}
-
-proof fn has_a_first_step(redirects: Redirects, from: Text, to: Str) {
-  claim if redirects.leads(from, to) { from == to or redirects.senders.has(from) }
 }
 
 // A set that has all the senders of its members has everyone who leads to one.
@@ -93,7 +86,6 @@ proof fn chains_are_kept(earlier: Redirects, later: Redirects) {
       }
     }
   } by {
-    leads_to_itself(later, to)
     chains_join_within(earlier, later, to, to, steps)
   }
 }

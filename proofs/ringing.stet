@@ -18,7 +18,6 @@ proof fn target_carries_on(
   claim all_lead_somewhere(after, later)
 
   forwarding.leads_to_itself(earlier, target)
-  prove leads_somewhere(before, earlier, target)
   prove every end: Text {
     if earlier.leads(target, end)
         and before.was_invited(end)
@@ -28,6 +27,5 @@ proof fn target_carries_on(
   } by {
     forwarding.one_step_back(later, from, target, end)
     forwarding.chains_join(later, from, end)
-    prove after.was_invited(end) and after.status(end) != :redirected
   }
 }
