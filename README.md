@@ -72,15 +72,33 @@ NOTES.md has the finer points.
 A call with 100,000 branches takes well under a second in all. The slow case is a redirect to a destination that has itself redirected, which may search all the redirects so far. A chain of 10,000 of those takes about four seconds.
 
 ## What's proved
-These hold for any plan, and any reports from invited destinations, in any order and at any times (proved.stet and ringing.stet):
-- The caller gets exactly one final answer, provided that you advance the call to its deadline.
+These hold for any plan, and any reports from invited destinations, in any order and at any times. The claims are in proved.stet and ringing.stet, and on the type in switchboard.stet. A branch is *open* while it's ringing or waiting for its stage.
+
+**The final answer**
+- If you keep advancing to `next_due()`, that comes to an end, and the caller gets exactly one final answer. `next_due()` is none just when there's an answer, and is never past the deadline.
+- The caller waits for just as long as some branch is open. Only hang-ups follow the final answer.
 - The first acceptance that comes while the caller is waiting wins. Every other one is hung up, and the winning session never is.
-- No destination is invited twice, and nobody is invited once you've been handed the final answer.
 - A refusal for everyone that comes while the caller is waiting is the final answer, and nobody is invited after it.
-- An ordinary refusal that comes before `next_due()` ends no branch but its own.
-- An acceptance, a refusal for everyone, the caller's leaving and an `advance` to the deadline each cancel everyone else who is still ringing.
-- Of the refusals that the branches ended with, none has a better rank than the one that's chosen (choosing.stet). The order of the ranks, ties, and that this choice is what reaches the caller are only tested.
+- When a call runs out of branches or time, its answer is a refusal that one of its branches ended with, and no branch ended with one of a better rank. It's only `nobody_invited` if nobody was, whatever loops there were. The order of the ranks, and ties, are only tested.
 
-The proofs are about calls that return. No lookup in the package's code can fail, but overflow of its counts is checked at run time, and the search for loops isn't proved to end.
+**Branches**
+- No destination is invited twice.
+- An ordinary refusal or a redirect from a destination that's ringing ends its own branch.
+- Before the deadline, neither of those ends any other branch, and nor does progress or an `advance`, unless that branch has rung for its whole `ring_for`.
+- An acceptance, a refusal for everyone, the caller's leaving and the deadline each cancel everyone else who is still ringing.
+- A cancellation goes only to a destination that's ringing, at most once, and never to one as it wins.
+- Every report goes into its sender's history, with its time, and nothing in a history is changed or lost.
 
-When stages start and stop, following redirects, finding loops, `max_unplanned` and the histories are only tested. The tests have examples, random calls that are compared with a plain model, and every way in which four destinations can all redirect to each other.
+**Redirects** that come before the deadline, from a destination that's ringing
+- The search for loops finds just those targets that are the sender, or whose earlier redirects lead back to it by any number of steps.
+- Every other target is invited, unless it has been already, or the call's count has reached `max_unplanned`.
+- The sender ends with `forwarding_loop` just when some target loops and no other carries on.
+
+Every method ends, and no lookup in the package's code can fail. Overflow of its counts is checked at run time, and the proofs are about calls that return.
+
+## What's only tested
+- That stages start and branches time out as soon as they should, that `next_due()` names those times, and which `ring_for` each branch gets.
+- The count toward `max_unplanned`.
+- The entries in a history other than reports, the `hung_up` status, and the order of branches and of the actions before the answer.
+
+The tests have examples, and every way in which four destinations can all redirect to each other. Random calls are compared with a plain model after each step, in their actions, `next_due()`, statuses and histories.
