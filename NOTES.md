@@ -17,6 +17,10 @@ SPEC.md leaves these open. Each has the answer that the package gives today.
 5. An ordinary refusal ends only its own branch.
 6. Once the caller has an answer, nobody is left ringing and nobody else is invited.
 7. When nobody accepts, the caller hears the most useful refusal.
+8. The caller waits for just as long as some branch is ringing or waiting for its stage.
+9. A cancellation goes only to a destination that's ringing, once, and never to one as it wins.
+10. `next_due()` is none only once there's an answer, and is never past the deadline.
+11. Every forwarding loop is found, and nothing else is taken for one.
 
 ## Other rules
 - If a plan lists a destination twice, the entry with the shortest delay is used, and the first of those on a tie.
