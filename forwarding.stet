@@ -47,17 +47,28 @@ spec fn Redirects.leads_within(self, from: Str, to: Str, steps: Steps) -> Bool {
 
 pub fn Redirects.new() -> Redirects { Redirects {} }
 
-pub fn Redirects.add(edit self, from: Str, to: Str) {
+pub fn Redirects.add(edit self, from: Str, targets: Set<Text>) {
   claim every sender: Text {
     every target: Text {
-      @has(sender, target) == ((old self).has(sender, target) or (sender == from and target == to))
+      is_new = sender == from and targets.has(target)
+      @has(sender, target) == (is_new or (old self).has(sender, target))
     }
   }
 
   claim @keeps_chains_of(old self)
 
   @senders.add(from)
-  @senders_to.get_or_insert(to, []).push(from)
+  for to in targets {
+    invariant every sender: Text {
+      every target: Text {
+        is_new = sender == from and targets.has(target) and not _rest.has(target)
+        @has(sender, target) == (is_new or (old self).has(sender, target))
+      }
+    }
+
+    @senders_to.get_or_insert(to, []).push(from)
+  }
+
   proof chains_are_kept(old self, self)
 }
 

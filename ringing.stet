@@ -301,12 +301,18 @@ fn Call.redirect(edit self, from: Str, targets: [Text]) {
   }
 
   loops = @redirects.loops(from, targets)
-  var forwards = List<Forward>()
+
+  // The sender chooses how many targets there are, and may have chosen its own name. So nothing
+  // here copies that name or looks it up, except to invite somebody.
+  var forwards = List<Forward>(), events = List<Event>(), reached = Set<Text>()
   for at, target in targets {
-    invariant all_lead_somewhere(@board, old @redirects)
-      and @redirects.keeps_chains_of(old @redirects)
-    invariant keeps_histories(old @board, @board)
-    invariant @remembers(from, targets[..at], old @redirects) and forwards.size == at
+    invariant all_lead_somewhere(@board, @redirects)
+    invariant keeps_histories(old @board, @board) and forwards.size == at
+    invariant every other: Text {
+      reached.has(other)
+        == (targets[..at].has(other) and (@board.was_invited(other) or loops.has(other)))
+    }
+
     invariant every i in 0..at {
       match forwards[i] {
         :looped => loops.has(targets[i])
@@ -320,10 +326,13 @@ fn Call.redirect(edit self, from: Str, targets: [Text]) {
     invariant cancels_exactly(old @board, @board, @board.outbox)
 
     forward = if loops.has(target) { Forward.looped } else { @forward(from, target) }
-    if forward is not :over_limit { @redirects.add(from, target) }
-    @board.record(from, :forwarded_to(target, forward))
+    if forward is not :over_limit { reached.add(target) }
+    events.push(:forwarded_to(target, forward))
     forwards.push(forward)
   }
+
+  @redirects.add(from, reached)
+  @board.record_all(from, events)
 
   // The forwards tell the truth about the targets. Without these steps the proof is unsteady.
   prove every i, target in targets {
@@ -355,8 +364,7 @@ fn Call.redirect(edit self, from: Str, targets: [Text]) {
 
 // Invites one target of a redirect at once, even if the plan has it in a later stage.
 fn Call.forward(edit self, from: Str, target: Str) -> Forward {
-  require @board.status(from) == :ringing
-  proved require not @is_out_of_time()
+  proved require @board.status(from) == :ringing and not @is_out_of_time()
   claim only_invites(old @board, @board, apart_from: none)
   claim @board.status(from) == :ringing
   claim match result {

@@ -37,3 +37,9 @@ pub fn Roster.record(edit self, destination: Str, take entry: Entry) {
 
   @branches[destination].history.push(entry)
 }
+
+pub fn Roster.record_all(edit self, destination: Str, take entries: List<Entry>) {
+  require @branches.has(destination)
+
+  @branches[destination].history.append(entries)
+}

@@ -139,6 +139,14 @@ pub fn Switchboard.record(edit self, destination: Str, take event: Event) {
   @roster.record(destination, Entry { at: @now, event })
 }
 
+// Looks the destination up only once, however many events there are.
+pub fn Switchboard.record_all(edit self, destination: Str, events: [Event]) {
+  require @roster.branches.has(destination)
+  claim moves_nobody(old self, self)
+
+  @roster.record_all(destination, events.map(event => Entry { at: @now, event }))
+}
+
 // Invites a destination, if it's still waiting, and returns whether it was.
 pub fn Switchboard.invite(edit self, destination: Str) -> Bool {
   claim result == ((old self).status(destination) == :waiting)
