@@ -2,13 +2,16 @@
 // handling a report means looking at every branch.
 
 import ringing { Call, Plan, Reason, Refusal, Target }
+import tasks
 
 const size = 100_000
+const limits = tasks.Limits { cpu: :total(10s) }
 
 fn main() {
   everyone_refuses()
   everyone_times_out_in_turn()
   a_long_chain_loops()
+  tasks.isolated(limits: limits, () => a_team_forwards_back())
 }
 
 fn everyone_refuses() {
@@ -39,6 +42,15 @@ fn a_long_chain_loops() {
   }
 
   check_answer(call, "{size - 1}", :forwarding_loop)
+}
+
+fn a_team_forwards_back() {
+  var call = Call.new(Plan { targets: [Target { destination: "team" }], give_up_after: 1m })
+  members = List.filled_by(size, n => "{n}")
+  _ = call.advance(0s)
+  _ = call.report(1s, "team", :redirected(members))
+  for member in members { _ = call.report(2s, member, :redirected(["team"])) }
+  check_answer(call, "0", :forwarding_loop)
 }
 
 fn check_answer(call: Call, by: Str, reason: Reason) {
