@@ -11,7 +11,12 @@ fn main() {
   everyone_refuses()
   everyone_times_out_in_turn()
   a_long_chain_loops()
-  tasks.isolated(limits: limits, () => a_team_forwards_back())
+
+  // A loop may be short, and a destination may lead to few others. Then a redirect should be quick,
+  // however many others came before it.
+  for onward in ["team", "office", "desk 999", "0", "reception", "voicemail"] {
+    tasks.isolated(limits: limits, () => a_team_forwards(onward))
+  }
 }
 
 fn everyone_refuses() {
@@ -44,12 +49,26 @@ fn a_long_chain_loops() {
   check_answer(call, "{size - 1}", :forwarding_loop)
 }
 
-fn a_team_forwards_back() {
-  var call = Call.new(Plan { targets: [Target { destination: "team" }], give_up_after: 1m })
-  members = List.filled_by(size, n => "{n}")
+// Many desks forward to an office, which forwards to a team, which forwards to its many members.
+// Half of those forward back to the team, and half to `onward`.
+fn a_team_forwards(onward: Str) {
+  desks = List.filled_by(size / 2, n => "desk {n}")
+  members = List.filled_by(size / 2, n => "{n}")
+  targets = (desks + ["reception"]).map(destination => Target { destination })
+  var call = Call.new(Plan { targets, give_up_after: 1m })
   _ = call.advance(0s)
-  _ = call.report(1s, "team", :redirected(members))
-  for member in members { _ = call.report(2s, member, :redirected(["team"])) }
+  _ = call.report(1s, "reception", :redirected(["voicemail"]))
+  for desk in desks { _ = call.report(1s, desk, :redirected(["office"])) }
+  _ = call.report(2s, "office", :redirected(["team"]))
+  _ = call.report(3s, "team", :redirected(members))
+  for n, member in members {
+    target = if n % 2 == 0 { "team" } else { onward }
+    _ = call.report(4s, member, :redirected([target]))
+    is_loop = call.branch(member)?.status == :refused(Refusal { reason: :forwarding_loop })
+    if is_loop == (target is "reception" | "voicemail") { panic("a loop was misjudged") }
+  }
+
+  _ = call.report(5s, "voicemail", :refused(Refusal { reason: :not_found }))
   check_answer(call, "0", :forwarding_loop)
 }
 
