@@ -3,15 +3,18 @@
 // Following each branch's chain of parents wouldn't do. Two destinations that are rung side by side
 // and redirect to each other form a loop, though neither is the other's parent.
 
-part proofs/forwarding
+part searching, proofs/forwarding
 
 import ./history { Forward }
 import ./refusals { Reason }
 
-pub type Redirects { senders_to: Map<Text, List<Text>> = Map(), senders: Set<Text> = Set() }
+pub type Redirects {
+  senders_to: Map<Text, List<Text>> = Map(),
+  targets_of: Map<Text, List<Text>> = Map(),
+}
   claim every from: Text {
     every to: Text {
-      if @has(from, to) { @senders.has(from) }
+      @has(from, to) == (@targets_of.get(from) is some(targets) and targets.has(to))
     }
   }
 
@@ -57,7 +60,7 @@ pub fn Redirects.add(edit self, from: Str, targets: Set<Text>) {
 
   claim @keeps_chains_of(old self)
 
-  @senders.add(from)
+  @targets_of.get_or_insert(from, []).append(targets.keys())
   for to in targets {
     invariant every sender: Text {
       every target: Text {
@@ -76,66 +79,20 @@ pub fn Redirects.add(edit self, from: Str, targets: Set<Text>) {
 pub fn Redirects.loops(self, from: Str, targets: [Text]) -> Set<Text> {
   claim every target in targets { result.has(target) == @leads(target, from) }
 
-  proof leads_to_itself(self, from)
-
-  // A target that has never redirected leads nowhere, so most redirects need no search.
-  upstream = if targets.any(target => @senders.has(target)) {
-    @upstream_of(from)
-  } else {
-    Set<Text>()
-  }
-
-  Set.of(targets.filter(target => target == from or upstream.has(target)))
-}
-
-// Returns every destination whose redirects lead to this one, by any number of steps.
-fn Redirects.upstream_of(self, destination: Str) -> Set<Text> {
-  claim every other: Text {
-    (other == destination or result.has(other)) == @leads(other, destination)
-  }
-
-  proof leads_to_itself(self, destination)
-  var found = Set<Text>(), to_visit: List<Text> = [destination]
-  while to_visit.pop() is some(next) {
-    // Each sender is put on the list only once.
-    decreases @senders.size - found.size + to_visit.size
-    invariant every sender in found { @senders.has(sender) }
-    invariant found.size <= @senders.size
-    invariant every other in found { @leads(other, destination) }
-    invariant every other in to_visit { @leads(other, destination) }
-    invariant every to: Text {
-      if (to == destination or found.has(to)) and not to_visit.has(to) {
-        @has_senders_in(found, to)
-      }
+  var upstream = Search.new(self, :upstream, from), loops = Set<Text>()
+  for at, target in targets {
+    invariant identical(upstream.redirects, self)
+      and upstream.way == :upstream
+      and upstream.start == from
+    invariant every other in loops { @leads(other, from) }
+    invariant every other in targets[..at] {
+      if @leads(other, from) { loops.has(other) }
     }
 
-    senders = @senders_to.get(next) else continue
-    spec visited = found.size - to_visit.size
-    for at, sender in senders {
-      invariant found.size - to_visit.size == visited
-      invariant every other in found { @senders.has(other) and @leads(other, destination) }
-      invariant every other in to_visit { @leads(other, destination) }
-      invariant every other in senders[..at] { found.has(other) }
-      invariant every to: Text {
-        if (to == destination or found.has(to)) and not to_visit.has(to) and to != next {
-          @has_senders_in(found, to)
-        }
-      }
-
-      proof one_step_back(self, sender, next, destination)
-      if found.add(sender) { to_visit.push(sender) }
-    }
-
-    proof pigeonhole(found.keys(), sender => sender, @senders.keys())
+    if upstream.meets(target) { loops.add(target) }
   }
 
-  prove every other: Text {
-    if @leads(other, destination) { other == destination or found.has(other) }
-  } by {
-    none_is_missed(self, found, other, destination)
-  }
-
-  found
+  loops
 }
 
 // Returns why a redirect led nowhere, or none if another branch carries on for it.

@@ -2,10 +2,12 @@
 
 part of forwarding
 
-// Whether everyone who has redirected straight to this destination is in the set.
-spec fn Redirects.has_senders_in(self, found: Set<Text>, to: Str) -> Bool {
-  every from: Text {
-    if @has(from, to) { found.has(from) }
+// Whether the set has every neighbor of its members.
+spec fn Redirects.is_closed(self, way: Way, found: Set<Text>) -> Bool {
+  every near: Text {
+    every far: Text {
+      if found.has(near) and @neighbors(way, near).has(far) { found.has(far) }
+    }
   }
 }
 
@@ -24,34 +26,57 @@ pub proof fn one_step_back(redirects: Redirects, from: Text, next: Text, to: Str
   }
 }
 
-// A set that has all the senders of its members has everyone who leads to one.
-proof fn none_is_missed(redirects: Redirects, found: Set<Text>, from: Text, goal: Str) {
-  require every to: Text {
-    if to == goal or found.has(to) { redirects.has_senders_in(found, to) }
-  }
+proof fn neighbors_join(redirects: Redirects, way: Way, start: Str, near: Str) {
+  require redirects.joins(way, start, near)
+  claim every far in redirects.neighbors(way, near) { redirects.joins(way, start, far) }
 
-  claim if redirects.leads(from, goal) { from == goal or found.has(from) }
-
-  prove every steps: Steps {
-    if redirects.leads_within(from, goal, steps) { from == goal or found.has(from) }
-  } by {
-    none_is_missed_within(redirects, found, goal, steps)
+  prove every far in redirects.neighbors(way, near) { redirects.joins(way, start, far) } by {
+    if way is :upstream {
+      one_step_back(redirects, far, near, start)
+    } else {
+      leads_to_itself(redirects, far)
+      one_step_back(redirects, near, far, far)
+      chains_join(redirects, near, far)
+    }
   }
 }
 
-proof fn none_is_missed_within(redirects: Redirects, found: Set<Text>, goal: Str, steps: Steps) {
-  require every to: Text {
-    if to == goal or found.has(to) { redirects.has_senders_in(found, to) }
-  }
+// No chain leaves a closed set.
+proof fn none_is_missed(redirects: Redirects, way: Way, found: Set<Text>, start: Str, other: Str) {
+  require redirects.is_closed(way, found) and found.has(start)
+  claim if redirects.joins(way, start, other) { found.has(other) }
 
+  goal = if way is :upstream { start } else { other }
+  from = if way is :upstream { other } else { start }
+  prove every steps: Steps {
+    if redirects.leads_within(from, goal, steps) { found.has(other) }
+  } by {
+    none_is_missed_within(redirects, way, found, goal, steps)
+  }
+}
+
+proof fn none_is_missed_within(
+  redirects: Redirects,
+  way: Way,
+  found: Set<Text>,
+  goal: Str,
+  steps: Steps,
+) {
+  require redirects.is_closed(way, found)
   claim every from: Text {
-    if redirects.leads_within(from, goal, steps) { from == goal or found.has(from) }
+    if redirects.leads_within(from, goal, steps) {
+      if way is :upstream {
+        found.has(from) or not found.has(goal)
+      } else {
+        found.has(goal) or not found.has(from)
+      }
+    }
   }
 
   decreases max(steps.count, 0)
 
   if steps.count > 0 {
-    none_is_missed_within(redirects, found, goal, Steps { count: steps.count - 1 })
+    none_is_missed_within(redirects, way, found, goal, Steps { count: steps.count - 1 })
   }
 }
 
