@@ -19,6 +19,7 @@ data Reply { at: Duration, from: Text, report: Report }
 
 const replies: List<Reply> = [
   Reply { at: 1s, from: "desk", report: :progress("ringing") },
+  Reply { at: 5s, from: "porch", report: :accepted("bell") },
   Reply { at: 11s, from: "phone", report: :redirected(["home", "car"]) },
   Reply { at: 12s, from: "home", report: :redirected(["phone"]) },
   Reply { at: 17s, from: "car", report: :refused(Refusal { reason: :busy }) },

@@ -1,6 +1,6 @@
 import system { FakeLog, FakeStdout }
 
-test "the demo finds the loop, connects Bo and hangs up Ann" {
+test "the demo ignores a stranger, finds the loop, connects Bo and hangs up Ann" {
   var stdout = FakeStdout.new()
   code = with Console = edit stdout, Log = FakeLog.new() { main() }
   expect code == 0
