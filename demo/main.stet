@@ -28,6 +28,9 @@ const replies: List<Reply> = [
 ]
 
 fn main() {
+  // A failure would leave phones ringing, and the caller without an answer.
+  claim succeeds
+
   var call = Call.new(plan)
   for reply in replies {
     run_timers(edit call, until: reply.at)
