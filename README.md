@@ -51,6 +51,7 @@ demo/main.stet has a whole loop to start from, and prints each branch's history.
 
 - **`now` is the time since the call began,** such as `Clock.monotonic() - began`.
 - **Keep the call after its final answer,** and go on passing it reports for as long as they can arrive. That's how late acceptances get hung up.
+- **Catch `NotInvited`** when reports come from a network, and carry on with the call.
 - **Give each destination one spelling.** They're compared byte for byte.
 - **A session** is any text that tells apart two devices behind one destination, like SIP's To tag. Use `""` if there can only be one.
 - **If you can't deliver an invitation,** report that as a refusal, with `:unavailable` or `:failed`.

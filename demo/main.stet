@@ -35,7 +35,12 @@ fn main() {
   for reply in replies {
     run_timers(edit call, until: reply.at)
     show(reply.at, "<- {reply.from} {reply.report}")
-    for action in call.report(reply.at, reply.from, reply.report) { send(reply.at, action) }
+    actions = call.report(reply.at, reply.from, reply.report) catch e {
+      Log.line("ignored: {e}")
+      continue
+    }
+
+    for action in actions { send(reply.at, action) }
   }
 
   run_timers(edit call, until: plan.give_up_after)

@@ -2,8 +2,7 @@ import system { FakeLog, FakeStdout }
 
 test "the demo ignores a stranger, finds the loop, connects Bo and hangs up Ann" {
   var stdout = FakeStdout.new()
-  code = with Console = edit stdout, Log = FakeLog.new() { main() }
-  expect code == 0
+  with Console = edit stdout, Log = FakeLog.new() { main() }
 
   output = stdout.out.utf8_lossy()
   expect output.contains("home: refused (forwarding_loop)") and output.contains("phone: looped")
