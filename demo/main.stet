@@ -1,6 +1,6 @@
 // A program that uses the package. A call rings a desk, then a phone, and then a whole team.
 //
-// To make it a real one, replace `replies` with your inbox, and have `send` use your network.
+// To make it a real one, have `Inbox.receive` and `send` use your network.
 
 import ringing { Action, Call, Plan, Refusal, Report, Target }
 
@@ -27,33 +27,46 @@ const replies: List<Reply> = [
   Reply { at: 21.1s, from: "ann", report: :accepted("laptop") },
 ]
 
+type Inbox { pending: [Reply] }
+
+// Returns the next reply, unless `until` comes first. A real inbox would wait for one or the other.
+// With no `until`, it would wait for as long as a late acceptance can take to arrive.
+fn Inbox.receive(edit self, until: Duration?) -> Reply? {
+  reply = try @pending.first()
+  if until is some(due) and due <= reply.at { return none }
+  @pending = @pending[1..]
+  reply
+}
+
 fn main() {
   // A failure would leave phones ringing, and the caller without an answer.
   claim succeeds
 
-  var call = Call.new(plan)
-  for reply in replies {
-    run_timers(edit call, until: reply.at)
-    show(reply.at, "<- {reply.from} {reply.report}")
-    actions = call.report(reply.at, reply.from, reply.report) catch e {
-      Log.line("ignored: {e}")
-      continue
+  var call = Call.new(plan), inbox = Inbox { pending: replies }
+  loop {
+    due = call.next_due()
+    if inbox.receive(until: due) is some(reply) {
+      pass_on(edit call, reply)
+    } else {
+      now = due else break
+      for action in call.advance(now) { send(now, action) }
     }
-
-    for action in actions { send(reply.at, action) }
   }
 
-  run_timers(edit call, until: plan.give_up_after)
   for branch in call.branches() {
     Console.print("\n{branch.destination}: {branch.status}")
     for entry in branch.history { show(entry.at, "{entry.event}") }
   }
 }
 
-fn run_timers(edit call: Call, until: Duration) {
-  while call.next_due() is some(due) and due <= until {
-    for action in call.advance(due) { send(due, action) }
+fn pass_on(edit call: Call, reply: Reply) {
+  show(reply.at, "<- {reply.from} {reply.report}")
+  actions = call.report(reply.at, reply.from, reply.report) catch e {
+    Log.line("ignored: {e}")
+    return
   }
+
+  for action in actions { send(reply.at, action) }
 }
 
 fn send(now: Duration, action: Action) { show(now, "-> {action}") }
