@@ -32,6 +32,15 @@ pub spec fn adds_no_branch(before: Switchboard, after: Switchboard) -> Bool {
   }
 }
 
+// Whether every branch that's new is for one of these destinations.
+pub spec fn adds_only(before: Switchboard, after: Switchboard, named: [Text]) -> Bool {
+  every destination: Text {
+    if before.status(destination) is none and after.status(destination) is not none {
+      named.has(destination)
+    }
+  }
+}
+
 // Whether every open branch stays open, apart from one at most, and those that are canceled because
 // their own time to ring is up.
 pub spec fn ends_no_branch(before: Switchboard, after: Switchboard, apart_from: Str?) -> Bool {

@@ -12,8 +12,8 @@ must terminate
 part proofs/ringing
 
 import ./changes {
-  adds_no_branch, cancels_all, cancels_exactly, ends_no_branch, invites_nobody, keeps_ended,
-  keeps_histories, moves, only_invites,
+  adds_no_branch, adds_only, cancels_all, cancels_exactly, ends_no_branch, invites_nobody,
+  keeps_ended, keeps_histories, moves, only_invites,
 }
 import ./choosing { best_refusal, is_most_useful }
 import ./forwarding { Redirects, dead_end }
@@ -98,6 +98,7 @@ pub fn Call.advance(edit self, now: Duration) -> List<Action> {
   }
 
   claim if (old self).answer() is not none { invites_nobody(old @board, @board) }
+  claim adds_no_branch(old @board, @board)
 
   // Before the deadline, a branch only ends if its own time is up. The caller waits for the last.
   claim (@answer() is none) == @board.has_open_branch()
@@ -206,6 +207,13 @@ pub fn Call.report(edit self, now: Duration, from: Str, report: Report) -> List<
     identical(@redirects, old @redirects)
   }
 
+  // No stranger is rung. Only a redirect adds a branch, and only for a destination that it names.
+  claim if report is :redirected(targets) and (old @board).status(from) == :ringing {
+    adds_only(old @board, @board, targets)
+  } else {
+    adds_only(old @board, @board, [])
+  }
+
   // The caller waits for just as long as any branch is open.
   claim if succeeds { (@answer() is none) == @board.has_open_branch() }
 
@@ -281,6 +289,7 @@ pub fn Call.branch(self, destination: Str) -> read Branch? {
 
 fn Call.redirect(edit self, from: Str, targets: [Text]) {
   claim only_invites(old @board, @board, apart_from: from)
+  claim adds_only(old @board, @board, targets)
   claim if @is_out_of_time() { moves(old @board, @board, from, to: @board.status(from)) }
   claim if (old @board).status(from) != :ringing { identical(self, old self) }
   claim cancels_exactly(old @board, @board, @board.outbox)
@@ -323,6 +332,7 @@ fn Call.redirect(edit self, from: Str, targets: [Text]) {
 
     invariant @board.status(from) == :ringing and not @is_out_of_time()
     invariant only_invites(old @board, @board, apart_from: none)
+    invariant adds_only(old @board, @board, targets)
     invariant cancels_exactly(old @board, @board, @board.outbox)
 
     forward = if loops.has(target) { Forward.looped } else { @forward(from, target) }
