@@ -71,12 +71,17 @@ pub unique type Call {
   // Redirects never just go round in a circle, which would leave nothing to tell the caller.
   claim if @board.answer is none { all_lead_somewhere(@board, @redirects) }
 
+  // Whatever the destinations say, a call grows no further than its plan allows.
+  claim @board.roster.branches.size <= @plan.targets.size + @unplanned
+  claim if @plan.max_unplanned is some(limit) { @unplanned <= limit }
+  claim every method { identical(@plan, old @plan) }
+
   // Nothing that's in a history is ever changed or lost.
   claim every method { keeps_histories(old @board, @board) }
 
 // Nobody is invited until the first `advance`.
 pub fn Call.new(take plan: Plan) -> Call {
-  claim result.has_returned([]) and result.answer() is none
+  claim result.has_returned([]) and result.answer() is none and identical(result.plan, old plan)
   claim result.board.now == 0s and identical(result.redirects, Redirects.new())
   claim every destination: Text {
     is_planned = (old plan).targets.any(target => target.destination == destination)
