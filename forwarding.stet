@@ -81,9 +81,6 @@ pub fn Redirects.loops(self, from: Str, targets: [Text]) -> Set<Text> {
 
   var upstream = Search.new(self, :upstream, from), loops = Set<Text>()
   for at, target in targets {
-    invariant identical(upstream.redirects, self)
-      and upstream.way == :upstream
-      and upstream.start == from
     invariant every other in loops { @leads(other, from) }
     invariant every other in targets[..at] {
       if @leads(other, from) { loops.has(other) }

@@ -477,14 +477,10 @@ fn Call.run_schedule(edit self) {
   if @board.has_fallen_silent() and not @plan.keep_delays { @schedule.bring_forward(now) }
   started = @schedule.take_started(now)
   spec timers = @schedule.timers_left()
-  spec before = @board
   for at, destination in started {
-    invariant only_invites(before, @board, apart_from: none)
     invariant cancels_exactly(old @board, @board, @board.outbox)
     invariant adds_no_branch(old @board, @board)
-    invariant keeps_histories(old @board, @board)
     invariant @schedule.timers_left() <= timers + at
-    invariant if (old @board).is_exhausted() { @board.is_exhausted() }
 
     @invite(destination)
   }

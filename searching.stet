@@ -30,7 +30,6 @@ type Search {
   }
 
 fn Search.new(redirects: Redirects, way: Way, start: Str) -> Search {
-  proof leads_to_itself(redirects, start)
   proof neighbors_join(redirects, way, start, start)
   neighbors = redirects.neighbors(way, start)
   var found = Set<Text>()
@@ -54,9 +53,6 @@ fn Search.meets(edit self, target: Str) -> Bool {
   var downstream = Search.new(@redirects, :downstream, target)
   loop {
     decreases (@unexplored(), @tries_left())
-    invariant identical(downstream.redirects, @redirects)
-      and downstream.way == :downstream
-      and downstream.start == target
     invariant every other: Text { not (@found.has(other) and downstream.found.has(other)) }
 
     sender = @step() else return false

@@ -34,6 +34,7 @@ proof fn neighbors_join(redirects: Redirects, way: Way, start: Str, near: Str) {
     if way is :upstream {
       one_step_back(redirects, far, near, start)
     } else {
+      // The redirect is a chain of one step, which joins on to the chain from the start.
       leads_to_itself(redirects, far)
       one_step_back(redirects, near, far, far)
       chains_join(redirects, near, far)
