@@ -8,11 +8,16 @@ SPEC.md leaves these open. Each has the answer that the package gives today.
 - **Is a repeat of the winner's acceptance one "after the winner"?** No, since hanging it up would cut the caller off. Each acceptance names a session, and another session at the winning destination is hung up.
 - **Which refusal is the most useful?** The one that leaves the caller the best chance of getting through on another try.
 - **Does a stage wait out its delay when nobody is ringing any more?** No, unless the plan asks for that.
+- **With `keep_delays`, does the caller wait for a stage that's due only at or after the deadline?** Yes, until the deadline, though nobody is ringing or will be. The alternative is to refuse at once.
+- **Is a redirect followed if it crosses its sender's timeout?** No, so a phone that forwards to voicemail just as its `ring_for` ends never reaches it. The alternative is to follow it while the caller is waiting, as an acceptance would win.
+- **Can a destination refuse for everyone after its own branch has ended?** Yes, even after it has redirected, or been canceled for taking too long. The alternative is to ignore it, like an ordinary refusal.
+- **Should redirects be limited by default?** They aren't, since any number would refuse some honest calls. Without `max_unplanned`, a destination can add new names until the deadline, and so can a loop that changes its spelling each time round.
+- **Must the search for loops be quick in every call?** It's exact, and slow in the case that README.md gives. The alternative is to limit it, and refuse some redirects that aren't loops.
 
 ## Rules that must always hold
 1. The caller gets exactly one final answer.
 2. Every acceptance but the winner's is hung up, and the winner's never is.
-3. No destination is invited twice, whatever the plan and the redirects say.
+3. No destination is invited twice, whatever the plan and the redirects say, and none that they don't name.
 4. A refusal on behalf of everyone stops all further branches.
 5. An ordinary refusal ends only its own branch.
 6. Once the caller has an answer, nobody is left ringing and nobody else is invited.
@@ -20,7 +25,8 @@ SPEC.md leaves these open. Each has the answer that the package gives today.
 8. The caller waits for just as long as some branch is ringing or waiting for its stage.
 9. A cancellation goes only to a destination that's ringing, once, and never to one as it wins.
 10. `next_due()` is none only once there's an answer, and is never past the deadline.
-11. Every forwarding loop is found, and nothing else is taken for one.
+11. Every loop among the redirects that count is found, and nothing else is taken for one.
+12. Redirects never add more destinations than `max_unplanned`.
 
 ## Other rules
 - If a plan lists a destination twice, the entry with the shortest delay is used, and the first of those on a tie.

@@ -55,7 +55,7 @@ demo/main.stet has a whole loop to start from, and prints each branch's history.
 - **Give each destination one spelling.** They're compared byte for byte.
 - **A session** is any text that tells apart two devices behind one destination, like SIP's To tag. Use `""` if there can only be one.
 - **If you can't deliver an invitation,** report that as a refusal, with `:unavailable` or `:failed`.
-- **If you don't trust the destinations,** set the plan's `max_unplanned`. It limits how many new destinations redirects may add, and by default there's no limit.
+- **If you don't trust the destinations,** set the plan's `max_unplanned`. It limits how many new destinations redirects may add, and by default there's no limit. Limit the length of names too, since each destination that a redirect reaches keeps a copy of the sender's.
 
 ## How a call goes
 **Stages.** Targets with the same `delay` are invited together, and each rings for its `ring_for`, or else until the call ends. When everyone invited so far has stopped ringing, the next stage starts at once, and later ones move up by as much. Set the plan's `keep_delays` to make them wait. At `give_up_after`, everyone still ringing is canceled and the caller is answered.
@@ -70,7 +70,7 @@ demo/main.stet has a whole loop to start from, and prints each branch's history.
 
 NOTES.md has the finer points.
 
-A call with 100,000 branches takes well under a second in all. The slow case is a redirect to a destination that has itself redirected, which may search all the redirects so far. A chain of 10,000 of those takes about four seconds.
+A call with 100,000 branches takes well under a second in all. The slow case is a redirect where many earlier ones lead to its sender, and many lead on from its target, as when one huge team forwards both to itself and to another. 1,000 of those take 0.04 s, and 10,000 take about five seconds.
 
 ## What's proved
 These hold for any plan, and any reports from invited destinations, in any order and at any times. The claims are in proved.stet and ringing.stet, and on the type in switchboard.stet. A branch is *open* while it's ringing or waiting for its stage.
@@ -83,7 +83,8 @@ These hold for any plan, and any reports from invited destinations, in any order
 - When a call runs out of branches or time, its answer is a refusal that one of its branches ended with, and no branch ended with one of a better rank. It's only `nobody_invited` if nobody was, whatever loops there were. The order of the ranks, and ties, are only tested.
 
 **Branches**
-- No destination is invited twice.
+- No destination is invited twice, or unless the plan or a redirect names it.
+- With `max_unplanned`, a call has at most that many more branches than its plan has targets.
 - An ordinary refusal or a redirect from a destination that's ringing ends its own branch.
 - Before the deadline, neither of those ends any other branch, and nor does progress or an `advance`, unless that branch has rung for its whole `ring_for`.
 - An acceptance, a refusal for everyone, the caller's leaving and the deadline each cancel everyone else who is still ringing.
@@ -98,8 +99,9 @@ These hold for any plan, and any reports from invited destinations, in any order
 Every method ends, and no lookup in the package's code can fail. Overflow of its counts is checked at run time, and the proofs are about calls that return.
 
 ## What's only tested
-- That stages start and branches time out as soon as they should, that `next_due()` names those times, and which `ring_for` each branch gets.
-- The count toward `max_unplanned`.
+- That stages start neither early nor late, that branches time out as soon as they should, that `next_due()` names those times, and which `ring_for` each branch gets.
+- That the count doesn't reach `max_unplanned` too soon, or let in extra destinations when a plan repeats some.
+- Time and memory, in wide calls and with hostile redirects.
 - The entries in a history other than reports, the `hung_up` status, and the order of branches and of the actions before the answer.
 
 The tests have examples, and every way in which four destinations can all redirect to each other. Random calls are compared with a plain model after each step, in their actions, `next_due()`, statuses and histories.
