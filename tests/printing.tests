@@ -1,4 +1,4 @@
-import ringing { Call, Plan, Target }
+import ringing { Acceptance, Action, Answer, Call, Event, Plan, Report, Target }
 import ./helpers { history_of }
 
 test "an empty session is left out of the log" {
@@ -16,6 +16,20 @@ test "an empty session is left out of the log" {
   expect printed_events(call, "desk") == ["invited", "accepts", "won"]
   expect printed_events(call, "phone")
     == ["invited", "canceled (accepted_elsewhere)", "accepts", "hung up"]
+}
+
+test "whatever names a session ends with it, or reads whole without it" (name: Text, drawn: Text) {
+  session = each("", " ", " on ", drawn)
+  acceptance = Acceptance { destination: name, session }
+  ending = if session == "" { "" } else { " on {session}" }
+  expect "{acceptance}" == "{name}{ending}"
+  expect "{Report.accepted(session)}" == "accepts{ending}"
+  expect "{Answer.accepted(acceptance)}" == "accepted by {name}{ending}"
+  expect "{Action.answer(:accepted(acceptance))}" == "answer the caller: accepted by {name}{ending}"
+  expect "{Action.hang_up(acceptance)}" == "hang up {name}{ending}"
+  expect "{Event.reported(:accepted(session))}" == "accepts{ending}"
+  expect "{Event.won(session)}" == "won{ending}"
+  expect "{Event.hung_up(session)}" == "hung up{ending}"
 }
 
 fn printed_events(call: Call, destination: Str) -> List<Text> {
