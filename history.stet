@@ -1,6 +1,6 @@
 // The record that a call keeps of each destination.
 
-import ./messages { CancelCause, Report }
+import ./messages { CancelCause, Report, with_session }
 import ./plans { TimeLimit }
 import ./refusals { Refusal }
 
@@ -68,8 +68,8 @@ Event is Shown {
       :reported(report) => "{report}"
       :forwarded_to(target, forward) => "forward to {target}: {forward}"
       :canceled(cause) => "canceled ({cause})"
-      :won(session) => "won on {session}"
-      :hung_up(session) => "hung up on {session}"
+      :won(session) => with_session("won", session)
+      :hung_up(session) => with_session("hung up", session)
     }
   }
 }

@@ -38,7 +38,7 @@ Report is Shown {
   fn text(self) -> Text {
     match self {
       :progress(news) => "reports {news}"
-      :accepted(session) => "accepts on {session}"
+      :accepted(session) => with_session("accepts", session)
       :redirected(targets) => "redirects to {targets.join(", ")}"
       :refused(refusal) => "refuses ({refusal})"
       :refused_for_everyone(refusal) => "refuses for everyone ({refusal})"
@@ -70,5 +70,10 @@ Answer is Shown {
 }
 
 Acceptance is Shown {
-  fn text(self) -> Text { "{@destination} on {@session}" }
+  fn text(self) -> Text { with_session(@destination, @session) }
+}
+
+// A destination with only one session gives it no name, and then there's nothing to add.
+pub fn with_session(phrase: Str, session: Str) -> Text {
+  if session.is_empty() { phrase } else { "{phrase} on {session}" }
 }
