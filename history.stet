@@ -11,7 +11,8 @@ pub data Branch {
   history: List<Entry> = [],
 }
 
-// Where a branch stands. Only `waiting` and `ringing` keep the caller waiting.
+// Where a branch stands. Only `ringing` keeps the caller waiting, and `waiting` if its stage can
+// start before the deadline.
 pub type Status =
   | waiting
   // The call ended before this destination's turn.

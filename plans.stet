@@ -17,7 +17,8 @@ pub data Plan {
   targets: List<Target>,
   // The caller is answered by this time, even if no destination says a word.
   give_up_after: TimeLimit,
-  // Whether a stage waits out its delay even when the earlier ones have all stopped ringing.
+  // Whether a stage waits out its delay even when the earlier ones have all stopped ringing. The
+  // caller isn't kept waiting for one that's due at or after the deadline.
   keep_delays: Bool = false,
   // How many destinations from outside the plan its redirects may add, in all. Set it if you don't
   // trust the destinations, since one could otherwise make up new ones until the deadline.

@@ -274,7 +274,7 @@ pub fn Call.next_due(self) -> Duration? {
   claim if @is_settled() and result is some(due) { due <= @deadline() }
 
   if @board.answer is not none { return none }
-  if @board.is_exhausted() { return @board.now }
+  if @is_exhausted() { return @board.now }
 
   var due: Duration = @plan.give_up_after
   if @schedule.next_start() is some(at) { due = min(due, at) }
@@ -433,9 +433,7 @@ fn Call.catch_up(edit self) {
 
   if @board.answer is not none { return }
   if not @is_out_of_time() { @run_schedule() }
-  if @is_out_of_time() or @board.is_exhausted() {
-    @board.finish(@best_refusal(), cause: :timed_out)
-  }
+  if @is_out_of_time() or @is_exhausted() { @board.finish(@best_refusal(), cause: :timed_out) }
 }
 
 fn Call.best_refusal(self) -> Answer {
@@ -456,6 +454,15 @@ fn Call.best_refusal(self) -> Answer {
 
 fn Call.is_out_of_time(self) -> Bool { @board.now >= @plan.give_up_after }
 
+// Whether nobody is ringing, and no stage can invite anybody before the deadline.
+fn Call.is_exhausted(self) -> Bool {
+  if @board.is_exhausted() { return true }
+  if @board.roster.ringing > 0 or @should_bring_forward() { return false }
+  @schedule.next_start() is some(at) and at >= @plan.give_up_after
+}
+
+fn Call.should_bring_forward(self) -> Bool { @board.has_fallen_silent() and not @plan.keep_delays }
+
 fn Call.run_schedule(edit self) {
   proved require not @is_out_of_time()
   claim keeps_ended(old @board, @board)
@@ -474,7 +481,7 @@ fn Call.run_schedule(edit self) {
 
   now = @board.now
   for destination in @schedule.take_timed_out(now) { @board.cancel(destination, :timed_out) }
-  if @board.has_fallen_silent() and not @plan.keep_delays { @schedule.bring_forward(now) }
+  if @should_bring_forward() { @schedule.bring_forward(now) }
   started = @schedule.take_started(now)
   spec timers = @schedule.timers_left()
   for at, destination in started {

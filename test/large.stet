@@ -10,6 +10,7 @@ const limits = tasks.Limits { cpu: :total(10s) }
 fn main() {
   everyone_refuses()
   everyone_times_out_in_turn()
+  half_are_too_late()
   a_long_chain_loops()
 
   // A loop may be short, and a destination may lead to few others. Then a redirect should be quick,
@@ -37,6 +38,18 @@ fn everyone_times_out_in_turn() {
   while call.next_due() is some(due) { actions += call.advance(due).size }
   if actions != 2 * size + 1 { panic("somebody wasn't invited and then canceled") }
   check_answer(call, "0", :no_answer)
+}
+
+// The call falls silent after each refusal, and has to decide whether to go on.
+fn half_are_too_late() {
+  targets = List.filled_by(size, n => Target { destination: "{n}", delay: n * 2s })
+  var call = Call.new(Plan { targets, give_up_after: size * 1s, keep_delays: true })
+  for n in 0..size / 2 {
+    if call.advance(n * 2s) != [:invite("{n}")] { panic("a stage didn't start") }
+    _ = call.report(n * 2s, "{n}", :refused(Refusal { reason: :busy }))
+  }
+
+  check_answer(call, "0", :busy)
 }
 
 fn a_long_chain_loops() {

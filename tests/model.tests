@@ -43,7 +43,7 @@ pub fn Model.new(plan: Plan) -> Model {
 
 pub fn Model.next_due(self) -> Duration? {
   if @answer is not none { return none }
-  if @lines.is_empty() { return @now }
+  if not @is_worth_waiting() { return @now }
   var times = @lines.filter_map(line => line.due())
   times.push(@plan.give_up_after)
   times.min()
@@ -83,7 +83,7 @@ pub fn Model.advance(edit self, now: Duration) {
     if line.phase is :waiting(at) and at <= @now { @invite(line.name) }
   }
 
-  if @lines.all(line => line.phase is :over(_)) { @give_up() }
+  if not @is_worth_waiting() { @give_up() }
 }
 
 pub fn Model.report(edit self, now: Duration, from: Str, report: Report) {
@@ -119,6 +119,14 @@ pub fn Model.report(edit self, now: Duration, from: Str, report: Report) {
 pub fn Model.abandon(edit self, now: Duration) {
   @now = max(@now, now)
   @end(:abandoned, :abandoned)
+}
+
+fn Model.is_worth_waiting(self) -> Bool {
+  @lines.any(line => match line.phase {
+    :ringing(_) => true
+    :waiting(until) => until < @plan.give_up_after
+    :over(_) => false
+  })
 }
 
 fn Model.end(edit self, answer: Answer, cause: CancelCause) {

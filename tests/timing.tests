@@ -95,7 +95,8 @@ test "an acceptance that crosses the deadline's answer is hung up" {
 }
 
 test "nobody is invited at the deadline" {
-  var call = start([Target { destination: "desk", delay: 1m }])
+  targets: List<Target> = [Target { destination: "desk", delay: each(59s, 1m) }]
+  var call = Call.new(Plan { targets, give_up_after: 1m })
   expect call.advance(1m) == [:answer(:nobody_invited)]
 }
 
