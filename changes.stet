@@ -41,18 +41,20 @@ pub spec fn adds_only(before: Switchboard, after: Switchboard, named: [Text]) ->
   }
 }
 
-// Whether every open branch stays open, apart from one at most, and those that are canceled because
-// their own time to ring is up.
-pub spec fn ends_no_branch(before: Switchboard, after: Switchboard, apart_from: Str?) -> Bool {
+// Whether every open branch stays open, unless its own time to ring is up.
+pub spec fn ends_no_branch(before: Switchboard, after: Switchboard) -> Bool {
   every destination: Text {
-    if before.is_open(destination)
-        and not after.is_open(destination)
-        and apart_from != destination {
-      before.status(destination) == :ringing
-        and after.status(destination) == :canceled(:timed_out)
-        and before.has_rung_out(destination, by: after.now)
+    if before.is_open(destination) and not after.is_open(destination) {
+      times_out(before, after, destination)
     }
   }
+}
+
+// Whether a branch is canceled because its own time to ring is up.
+pub spec fn times_out(before: Switchboard, after: Switchboard, destination: Text) -> Bool {
+  before.status(destination) == :ringing
+    and after.status(destination) == :canceled(:timed_out)
+    and before.has_rung_out(destination, by: after.now)
 }
 
 // Whether every branch that had ended still has the status that it ended with.

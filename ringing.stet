@@ -13,7 +13,7 @@ part proofs/ringing
 
 import ./changes {
   adds_no_branch, adds_only, cancels_all, cancels_exactly, ends_no_branch, invites_nobody,
-  keeps_ended, keeps_histories, moves, only_invites,
+  keeps_ended, keeps_histories, moves, moves_nobody, only_invites, times_out,
 }
 import ./choosing { best_refusal, is_most_useful }
 import ./forwarding { Redirects, dead_end }
@@ -60,6 +60,21 @@ pub unique type Call {
 }
   claim @schedule.agrees_with(@board)
 
+  // The schedule loses nobody who is waiting, and only moves stages up when the plan allows it.
+  claim @schedule.follows(@plan.targets, @board)
+  claim @schedule.is_on_time() or @may_move_stages()
+
+  // Everyone in the plan has a branch, and nobody else is left waiting.
+  claim if @board.answer is none {
+    every target in @plan.targets { @board.status(target.destination) is not none }
+  }
+
+  claim every destination: Text {
+    if @board.status(destination) == :waiting {
+      @plan.targets.any(target => target.destination == destination)
+    }
+  }
+
   // Nobody is skipped, wins or is hung up while the caller is waiting, and only a timeout cancels.
   claim if @board.answer is none {
     every destination: Text {
@@ -105,10 +120,12 @@ pub fn Call.advance(edit self, now: Duration) -> List<Action> {
   claim if (old self).answer() is not none { invites_nobody(old @board, @board) }
   claim adds_no_branch(old @board, @board)
 
-  // Before the deadline, a branch only ends if its own time is up. The caller waits for the last.
-  claim (@answer() is none) == @board.has_open_branch()
+  // The caller waits for just as long as somebody is ringing, or a stage can still invite somebody.
+  claim (@answer() is none) == @is_worth_waiting()
+
+  // Before the deadline, a branch only ends if its own time is up, or its stage can never start.
   claim if max(now, old @board.now) < @deadline() {
-    ends_no_branch(old @board, @board, apart_from: none)
+    @ends_no_live_branch(old @board, apart_from: none)
   }
 
   // No refusal is forgotten, and if this ends the call, the caller hears the most useful one.
@@ -197,8 +214,8 @@ pub fn Call.report(edit self, now: Duration, from: Str, report: Report) -> List<
   // Before the deadline they end no other, whatever else is due, and progress ends none at all.
   claim if max(now, old @board.now) < @deadline() {
     match report {
-      :refused(_) | :redirected(_) => ends_no_branch(old @board, @board, apart_from: from)
-      :progress(_) => ends_no_branch(old @board, @board, apart_from: none)
+      :refused(_) | :redirected(_) => @ends_no_live_branch(old @board, apart_from: from)
+      :progress(_) => @ends_no_live_branch(old @board, apart_from: none)
       :accepted(_) | :refused_for_everyone(_) => true
     }
   }
@@ -219,8 +236,8 @@ pub fn Call.report(edit self, now: Duration, from: Str, report: Report) -> List<
     adds_only(old @board, @board, [])
   }
 
-  // The caller waits for just as long as any branch is open.
-  claim if succeeds { (@answer() is none) == @board.has_open_branch() }
+  // The caller waits for just as long as somebody is ringing, or a stage can still invite somebody.
+  claim if succeeds { (@answer() is none) == @is_worth_waiting() }
 
   // No ordinary report erases a refusal. If one ends the call, the caller hears the most useful.
   claim if is_ordinary { keeps_ended(old @board, @board) }
@@ -228,12 +245,15 @@ pub fn Call.report(edit self, now: Duration, from: Str, report: Report) -> List<
     is_most_useful(answer, @board)
   }
 
-  // Unless something else has come due, an ordinary refusal ends no branch but its own.
+  // Unless something else has come due, an ordinary refusal ends no branch but its own, and those
+  // that the deadline rules out.
   claim if report is :refused(_)
       and (old self).next_due() is some(due)
       and max(now, old @board.now) < due {
     every other: Text {
-      if other != from and (old @board).is_open(other) { @board.is_open(other) }
+      if other != from and (old @board).is_open(other) {
+        @board.is_open(other) or @was_ruled_out(other)
+      }
     }
   }
 
@@ -403,7 +423,7 @@ fn Call.forward(edit self, from: Str, target: Str) -> Forward {
   }
 
   @board.record(target, :forwarded_from(from))
-  @invite(target)
+  invite(edit @board, edit @schedule, target)
   :invited
 }
 
@@ -420,10 +440,12 @@ fn Call.catch_up(edit self) {
   }
 
   claim adds_no_branch(old @board, @board)
-  claim (@board.answer is none) == @board.has_open_branch()
-  claim if not @is_out_of_time() { ends_no_branch(old @board, @board, apart_from: none) }
+  claim (@board.answer is none) == @is_worth_waiting()
+  claim if not @is_out_of_time() { @ends_no_live_branch(old @board, apart_from: none) }
   claim if not @is_out_of_time() and not (old @schedule).has_timeout_by(@board.now) {
-    only_invites(old @board, @board, apart_from: none)
+    only_invites(old @board, @board, apart_from: none) or every destination: Text {
+      @board.status(destination) == (old @board).status(destination) or @was_ruled_out(destination)
+    }
   }
 
   claim if old @board.answer is not none { identical(self, old self) }
@@ -456,6 +478,9 @@ fn Call.is_out_of_time(self) -> Bool { @board.now >= @plan.give_up_after }
 
 // Whether nobody is ringing, and no stage can invite anybody before the deadline.
 fn Call.is_exhausted(self) -> Bool {
+  claim if result { not @is_worth_waiting() }
+  claim if not result and @schedule.is_next_waiting(@board) { @is_worth_waiting() }
+
   if @board.is_exhausted() { return true }
   if @board.roster.ringing > 0 or @should_bring_forward() { return false }
   @schedule.next_start() is some(at) and at >= @plan.give_up_after
@@ -464,11 +489,11 @@ fn Call.is_exhausted(self) -> Bool {
 fn Call.should_bring_forward(self) -> Bool { @board.has_fallen_silent() and not @plan.keep_delays }
 
 fn Call.run_schedule(edit self) {
-  proved require not @is_out_of_time()
+  proved require @board.answer is none and not @is_out_of_time()
   claim keeps_ended(old @board, @board)
   claim cancels_exactly(old @board, @board, @board.outbox)
   claim adds_no_branch(old @board, @board)
-  claim ends_no_branch(old @board, @board, apart_from: none)
+  claim ends_no_branch(old @board, @board)
   claim if not (old @schedule).has_timeout_by(@board.now) {
     only_invites(old @board, @board, apart_from: none)
   }
@@ -477,38 +502,67 @@ fn Call.run_schedule(edit self) {
     @schedule.timers_left() < (old @schedule).timers_left()
   }
 
-  claim if (old @board).is_exhausted() { @board.is_exhausted() }
+  claim if not (old self).is_worth_waiting() { moves_nobody(old @board, @board) }
+  claim @schedule.is_next_waiting(@board)
 
   now = @board.now
   for destination in @schedule.take_timed_out(now) { @board.cancel(destination, :timed_out) }
   if @should_bring_forward() { @schedule.bring_forward(now) }
   started = @schedule.take_started(now)
+  prove @schedule.is_on_time() or (old self).may_move_stages()
+  prove every destination in started {
+    if @schedule.is_on_time() {
+      any target in @plan.targets { target.destination == destination and target.delay <= now }
+    }
+  }
+
+  prove every destination in started {
+    if (old @board).status(destination) == :waiting { not (old self).is_too_late(destination) }
+  }
+
+  prove every target in @plan.targets {
+    if (old @board).status(target.destination) == :waiting {
+      @schedule.has_upcoming(target) or started.has(target.destination)
+    }
+  }
+
   spec timers = @schedule.timers_left()
   for at, destination in started {
     invariant cancels_exactly(old @board, @board, @board.outbox)
-    invariant adds_no_branch(old @board, @board)
+    invariant adds_no_branch(old @board, @board) and ends_no_branch(old @board, @board)
     invariant @schedule.timers_left() <= timers + at
+    invariant every other: Text {
+      if @board.status(other) == :waiting {
+        (old @board).status(other) == :waiting and not started[..at].has(other)
+      }
+    }
 
-    @invite(destination)
+    invariant if not (old self).is_worth_waiting() { moves_nobody(old @board, @board) }
+
+    invite(edit @board, edit @schedule, destination)
   }
 
+  prove @schedule.follows(@plan.targets, @board)
   @schedule.drop_stale(@board)
 }
 
 // Invites a destination and starts its timer, if it's still waiting.
-fn Call.invite(edit self, destination: Str) {
-  proved require not @is_out_of_time()
-  claim only_invites(old @board, @board, apart_from: none)
-  claim cancels_exactly(old @board, @board, @board.outbox)
-  claim @schedule.timers_left() <= (old @schedule).timers_left() + 1
-  claim if (old @board).status(destination) == :waiting {
-    moves(old @board, @board, destination, to: :ringing)
+fn invite(edit board: Switchboard, edit schedule: Schedule, destination: Str) {
+  // Sums of times are clamped, but any time before a deadline has room for a timer after it.
+  proved require board.now + 1us > board.now
+  proved require schedule.agrees_with(board)
+  claim schedule.agrees_with(board) and keeps_histories(old board, board)
+  claim only_invites(old board, board, apart_from: none)
+  claim cancels_exactly(old board, board, board.outbox)
+  claim schedule.timers_left() <= (old schedule).timers_left() + 1
+  claim if (old board).status(destination) == :waiting {
+    moves(old board, board, destination, to: :ringing)
   } else {
-    identical(self, old self)
+    identical(board, old board) and identical(schedule, old schedule)
   }
 
-  if @board.invite(destination) and @board.roster.branches[destination].ring_for is some(limit) {
-    @schedule.add_timeout(destination, @board.now + limit)
+  if board.invite(destination) and board.roster.branches[destination].ring_for is some(limit) {
+    schedule.add_timeout(destination, board.now + limit)
   }
 }
 
@@ -529,6 +583,42 @@ pub spec fn Call.timers_left(self) -> Int {
 }
 
 pub spec fn Call.deadline(self) -> Duration { @plan.give_up_after }
+
+// Whether somebody is ringing, or a stage can still invite somebody before the deadline.
+spec fn Call.is_worth_waiting(self) -> Bool {
+  any destination: Text {
+    @board.is_open(destination) and not @is_too_late(destination)
+  }
+}
+
+// Whether the plan only has a destination at or after the deadline, and nothing has brought it
+// forward or will, short of a redirect.
+spec fn Call.is_too_late(self, destination: Str) -> Bool {
+  not @board.was_invited(destination) and not @may_move_stages() and every target in @plan.targets {
+    if target.destination == destination { target.delay >= @deadline() }
+  }
+}
+
+// The first stage's delay is always kept, and the others' are if the plan says so.
+spec fn Call.may_move_stages(self) -> Bool {
+  not @plan.keep_delays and any destination: Text { @board.was_invited(destination) }
+}
+
+spec fn Call.was_ruled_out(self, destination: Str) -> Bool {
+  @board.status(destination) == :skipped and @is_too_late(destination)
+}
+
+// Whether every open branch stays open, apart from one at most, those that are canceled because
+// their own time to ring is up, and those that are skipped because their stage could never start.
+spec fn Call.ends_no_live_branch(self, before: Switchboard, apart_from: Str?) -> Bool {
+  every destination: Text {
+    if before.is_open(destination)
+        and not @board.is_open(destination)
+        and apart_from != destination {
+      times_out(before, @board, destination) or @was_ruled_out(destination)
+    }
+  }
+}
 
 // Whether each target of a redirect has been invited, unless it leads back to the sender by the
 // `earlier` redirects or is over the limit, and the sender's status says if none of them goes on.

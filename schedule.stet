@@ -14,8 +14,15 @@ pub type Schedule {
   brought_forward: Duration = 0s,
   timeouts: Heap<Timeout> = Heap(),
 }
+  claim every later in 0..@upcoming.size {
+    every sooner in later..@upcoming.size { @upcoming[sooner].delay <= @upcoming[later].delay }
+  }
 
 pub fn Schedule.new(soonest_first: [Target]) -> Schedule {
+  proved require every later in 0..soonest_first.size {
+    every sooner in 0..later { soonest_first[sooner].delay <= soonest_first[later].delay }
+  }
+
   Schedule { upcoming: soonest_first.reversed() }
 }
 
@@ -32,6 +39,13 @@ pub fn Schedule.add_timeout(edit self, destination: Str, at: Duration) {
 pub fn Schedule.take_started(edit self, now: Duration) -> List<Text> {
   claim @upcoming.size + result.size == old @upcoming.size
   claim if (old self).has_start_by(now) { not result.is_empty() }
+  claim every target in @upcoming { (old @upcoming).has(target) }
+  claim every target in old @upcoming { @upcoming.has(target) or result.has(target.destination) }
+  claim every destination in result {
+    any target in old @upcoming {
+      target.destination == destination and target.delay - @brought_forward <= now
+    }
+  }
 
   var started = List<Text>()
   while @next_start() is some(at) and at <= now and @upcoming.pop() is some(target) {
@@ -68,6 +82,12 @@ pub fn Schedule.bring_forward(edit self, now: Duration) {
 // Forgets the soonest starts and timeouts until it comes to ones that still have something to do.
 pub fn Schedule.drop_stale(edit self, board: Switchboard) {
   claim @timers_left() <= (old self).timers_left()
+  claim @is_next_waiting(board)
+  claim every target in @upcoming { (old @upcoming).has(target) }
+  claim every target in old @upcoming {
+    @upcoming.has(target) or board.status(target.destination) != :waiting
+  }
+
   claim every timeout in @timeouts.items() { (old @timeouts).items().has(timeout) }
 
   while @upcoming.last() is some(next) and board.status(next.destination) != :waiting {
@@ -99,6 +119,22 @@ pub spec fn Schedule.agrees_with(self, board: Switchboard) -> Bool {
     board.was_invited(timeout.destination)
       and board.rings_until.get(timeout.destination) == some(some(timeout.at))
   }
+}
+
+// Whether the upcoming targets all come from the plan, and include each one that's still waiting.
+pub spec fn Schedule.follows(self, planned: [Target], board: Switchboard) -> Bool {
+  (every target in @upcoming { planned.has(target) }) and every target in planned {
+    if board.status(target.destination) == :waiting { @upcoming.has(target) }
+  }
+}
+
+pub spec fn Schedule.has_upcoming(self, target: Target) -> Bool { @upcoming.has(target) }
+
+pub spec fn Schedule.is_on_time(self) -> Bool { @brought_forward == 0s }
+
+// Whether the next start, if there is one, would invite somebody.
+pub spec fn Schedule.is_next_waiting(self, board: Switchboard) -> Bool {
+  if @upcoming.last() is some(next) { board.status(next.destination) == :waiting } else { true }
 }
 
 // A target that's still to start counts twice, since starting it may add a timeout.

@@ -2,7 +2,8 @@
 // the call's rules hold whatever the code around it asks for.
 
 import ./changes {
-  cancels_all, cancels_exactly, invites_nobody, keeps_histories, moves, moves_nobody, stopped,
+  adds_no_branch, cancels_all, cancels_exactly, invites_nobody, keeps_histories, moves,
+  moves_nobody, stopped,
 }
 import ./history { Entry, Event, Status }
 import ./messages { Acceptance, Action, Answer, CancelCause }
@@ -101,6 +102,12 @@ pub fn Switchboard.was_invited(self, destination: Str) -> Bool {
 
 // Whether somebody has been invited, and nobody is ringing any more.
 pub fn Switchboard.has_fallen_silent(self) -> Bool {
+  claim if result {
+    any destination: Text { @status(destination) is not (none | some(:waiting)) }
+  }
+
+  spec first = @roster.branches.values().first_where(branch => branch.status is not :waiting)
+  prove if first is some(branch) { @status(branch.destination) == branch.status }
   @roster.ringing == 0 and @roster.waiting < @roster.branches.size
 }
 
@@ -225,7 +232,7 @@ pub fn Switchboard.refuse_for_everyone(edit self, destination: Str, refusal: Ref
   claim @answer == (old @answer else :refused_for_everyone(destination, refusal))
   claim invites_nobody(old self, self)
   claim cancels_all(old self, @outbox, :refused_elsewhere, apart_from: destination)
-  claim cancels_exactly(old self, self, @outbox)
+  claim cancels_exactly(old self, self, @outbox) and adds_no_branch(old self, self)
   claim if old @answer is none { @status(destination) == :refused(refusal) }
 
   if @answer is not none { return }
@@ -240,7 +247,7 @@ pub fn Switchboard.accept(edit self, acceptance: Acceptance) {
   claim @answer == (old @answer else :accepted(acceptance)) and invites_nobody(old self, self)
   claim @answer == :accepted(acceptance) or @outbox.has(:hang_up(acceptance))
   claim cancels_all(old self, @outbox, :accepted_elsewhere, apart_from: acceptance.destination)
-  claim cancels_exactly(old self, self, @outbox)
+  claim cancels_exactly(old self, self, @outbox) and adds_no_branch(old self, self)
   claim if old @answer is none { @status(acceptance.destination) == :won }
 
   Acceptance { destination, session } = acceptance
