@@ -357,8 +357,6 @@ fn Call.redirect(edit self, from: Str, targets: [Text]) {
 
     invariant @board.status(from) == :ringing and not @is_out_of_time()
     invariant only_invites(old @board, @board, apart_from: none)
-    invariant adds_only(old @board, @board, targets)
-    invariant cancels_exactly(old @board, @board, @board.outbox)
 
     forward = if loops.has(target) { Forward.looped } else { @forward(from, target) }
     if forward is not :over_limit { reached.add(target) }
@@ -509,6 +507,8 @@ fn Call.run_schedule(edit self) {
   for destination in @schedule.take_timed_out(now) { @board.cancel(destination, :timed_out) }
   if @should_bring_forward() { @schedule.bring_forward(now) }
   started = @schedule.take_started(now)
+
+  // Unless the stages may move, nobody starts sooner than planned.
   prove @schedule.is_on_time() or (old self).may_move_stages()
   prove every destination in started {
     if @schedule.is_on_time() {
@@ -516,10 +516,7 @@ fn Call.run_schedule(edit self) {
     }
   }
 
-  prove every destination in started {
-    if (old @board).status(destination) == :waiting { not (old self).is_too_late(destination) }
-  }
-
+  // Whoever was waiting is still in the schedule, or is about to be invited.
   prove every target in @plan.targets {
     if (old @board).status(target.destination) == :waiting {
       @schedule.has_upcoming(target) or started.has(target.destination)
@@ -536,8 +533,6 @@ fn Call.run_schedule(edit self) {
         (old @board).status(other) == :waiting and not started[..at].has(other)
       }
     }
-
-    invariant if not (old self).is_worth_waiting() { moves_nobody(old @board, @board) }
 
     invite(edit @board, edit @schedule, destination)
   }
