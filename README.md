@@ -53,12 +53,14 @@ demo/main.stet has a whole loop to start from, and prints each branch's history.
 - **Keep the call after its final answer,** and go on passing it reports for as long as they can arrive. That's how late acceptances get hung up.
 - **Catch `NotInvited`** when reports come from a network, and carry on with the call.
 - **Give each destination one spelling.** They're compared byte for byte.
-- **A session** is any text that tells apart two devices behind one destination, like SIP's To tag. Use `""` if there can only be one.
+- **A session** is any text that tells apart two devices behind one destination, like SIP's To tag. Use `""` if there can only be one, and it's left out when printed, as in "accepted by desk".
 - **If you can't deliver an invitation,** report that as a refusal, with `:unavailable` or `:failed`.
 - **If you don't trust the destinations,** set the plan's `max_unplanned`. It limits how many new destinations redirects may add, and by default there's no limit. Limit the length of names too, since each destination that a redirect reaches keeps a copy of the sender's.
 
 ## How a call goes
 **Stages.** Targets with the same `delay` are invited together, and each rings for its `ring_for`, or else until the call ends. When everyone invited so far has stopped ringing, the next stage starts at once, and later ones move up by as much. Set the plan's `keep_delays` to make them wait. At `give_up_after`, everyone still ringing is canceled and the caller is answered.
+
+The caller is answered sooner if nobody is ringing and no stage can start before that deadline, and whoever was waiting is skipped. Until then, a redirect can still invite them. The first stage never moves up, so a plan that begins at or after its deadline is answered by the first `advance`.
 
 **Redirects.** Their destinations are invited at once, apart from those that have been invited before. A destination whose own redirects lead back to the sender is recorded as a loop.
 
@@ -73,11 +75,11 @@ NOTES.md has the finer points.
 A call with 100,000 branches takes well under a second in all. The slow case is a redirect where many earlier ones lead to its sender, and many lead on from its target, as when one huge team forwards both to itself and to another. 1,000 of those take 0.04 s, and 10,000 take about five seconds.
 
 ## What's proved
-These hold for any plan, and any reports from invited destinations, in any order and at any times. The claims are in proved.stet and ringing.stet, and on the type in switchboard.stet. A branch is *open* while it's ringing or waiting for its stage.
+These hold for any plan, and any reports from invited destinations, in any order and at any times. The claims are in proved.stet and ringing.stet, and on the type in switchboard.stet. A branch is *open* while it's ringing or waiting for its stage. One that's waiting is *too late* if the plan only has it at or after the deadline, and stages can't move up, because of `keep_delays` or because nobody has been invited.
 
 **The final answer**
 - If you keep advancing to `next_due()`, that comes to an end, and the caller gets exactly one final answer. `next_due()` is none just when there's an answer, and is never past the deadline.
-- The caller waits for just as long as some branch is open. Only hang-ups follow the final answer.
+- After each `advance` or report, the caller is still waiting just if somebody is ringing, or is waiting for a stage and isn't too late. Only hang-ups follow the final answer.
 - The first acceptance that comes while the caller is waiting wins. Every other one is hung up, and the winning session never is.
 - A refusal for everyone that comes while the caller is waiting is the final answer, and nobody is invited after it.
 - When a call runs out of branches or time, its answer is a refusal that one of its branches ended with, and no branch ended with one of a better rank. It's only `nobody_invited` if nobody was, whatever loops there were. The order of the ranks, and ties, are only tested.
@@ -86,7 +88,7 @@ These hold for any plan, and any reports from invited destinations, in any order
 - No destination is invited twice, or unless the plan or a redirect names it.
 - With `max_unplanned`, a call has at most that many more branches than its plan has targets.
 - An ordinary refusal or a redirect from a destination that's ringing ends its own branch.
-- Before the deadline, neither of those ends any other branch, and nor does progress or an `advance`, unless that branch has rung for its whole `ring_for`.
+- Before the deadline, neither of those ends any other branch, and nor does progress or an `advance`, unless that branch has rung for its whole `ring_for`, or is too late. One that's too late is only skipped as the call ends.
 - An acceptance, a refusal for everyone, the caller's leaving and the deadline each cancel everyone else who is still ringing.
 - A cancellation goes only to a destination that's ringing, at most once, and never to one as it wins.
 - Every report goes into its sender's history, with its time, and nothing in a history is changed or lost.
@@ -100,6 +102,8 @@ Every method ends, and no lookup in the package's code can fail. Overflow of its
 
 ## What's only tested
 - That stages start neither early nor late, that branches time out as soon as they should, that `next_due()` names those times, and which `ring_for` each branch gets.
+- That a plan that's empty, or begins too late, is due at 0s.
+- How reports, actions, answers and events print.
 - That the count doesn't reach `max_unplanned` too soon, or let in extra destinations when a plan repeats some.
 - Time and memory, in wide calls and with hostile redirects.
 - The entries in a history other than reports, the `hung_up` status, and the order of branches and of the actions before the answer.
