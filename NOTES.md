@@ -5,14 +5,16 @@
 2. Every acceptance but the winner's is hung up, and the winner's never is.
 3. No destination is invited twice, whatever the plan and the redirects say, and none that they don't name.
 4. A refusal on behalf of everyone stops all further branches.
-5. An ordinary refusal never ends another branch that's ringing or could yet be invited. If the deadline rules out all that are left, the call ends by rule 8.
+5. An ordinary refusal never ends another branch that's ringing or could yet be invited. If none of those that are left can be, the call ends by rule 8.
 6. Once the caller has an answer, nobody is left ringing and nobody else is invited.
 7. When nobody accepts, the caller hears the most useful refusal.
-8. The caller waits for just as long as somebody is ringing, or a stage can still invite somebody before the deadline.
+8. The caller waits for just as long as somebody is ringing, or a stage can still invite somebody before the search ends, or a last resort can before the deadline.
 9. A cancellation goes only to a destination that's ringing, once, and never to one as it wins.
 10. `next_due()` is none only once there's an answer, and is never past the deadline.
 11. Every loop among the redirects that count is found, and nothing else is taken for one.
 12. Redirects never add more destinations than `max_unplanned`.
+13. A last resort is invited only when nobody else is ringing and no stage can still start, and never by a redirect.
+14. Before the deadline, the caller never gets an ordinary refusal, or `nobody_invited`, while an untried last resort covers the reason.
 
 ## Other rules
 The owner has settled these, which SPEC.md leaves open.
@@ -30,17 +32,28 @@ The owner has settled these, which SPEC.md leaves open.
 These are the finer points.
 
 - If a plan lists a destination twice, the entry with the shortest delay is used, and the first of those on a tie.
-- Branches are in order of delay, and then as the plan lists them. Those that redirects added come last. A tie between refusals goes to the earlier branch.
+- Branches are in order of delay, and then as the plan lists them. The last resorts come next, and those that redirects added come last. A tie between refusals goes to the earlier branch.
 - The first stage's delay is always kept.
-- Nobody is invited at the deadline itself, so a stage that's due just then can't start.
-- While the call goes on, a destination whose stage is too late to start is still `waiting`, and a redirect can invite it. Once only such destinations are left, the call ends at once. They're skipped at that time, and a later acceptance is hung up.
-- A plan that's empty, or whose first stage is at or after the deadline, is due at 0s, with or without `keep_delays`. The first `advance` answers `nobody_invited`. That's also the answer if the deadline comes before anyone is invited.
+- Nobody is invited at the deadline itself, so a stage that's due just then can't start. Nor can one that's due at `fall_back_after`.
+- While the call goes on, a destination whose stage is too late to start is still `waiting`, and a redirect can invite it. Once only such destinations are left, the search ends at once, and so does the call unless it falls back. They're skipped when the call ends, and a later acceptance is hung up.
+- A plan that has no targets, or whose first stage is at or after the deadline or `fall_back_after`, is due at 0s, with or without `keep_delays`. The first `advance` falls back for `unavailable`, or else answers `nobody_invited`. That's also the answer if the deadline comes before anyone is invited.
 - A report is handled before any timer that's overdue, so an acceptance wins even past the deadline, if the caller hasn't been answered yet.
 - A time that's earlier than one already given counts as that later time.
 - `ring_for` runs from when the invitation is issued. Progress doesn't extend it, and only goes into the history.
 - An ordinary refusal or a redirect counts only while its branch is ringing. An acceptance counts from any destination that was invited, even if its branch has ended. Every report from one goes into its history.
 - A losing acceptance is hung up each time that it's reported, since the first hang-up may have been lost.
 - A destination that a redirect adds gets a fresh `ring_for` as long as the sender's. One from a later stage keeps its own, and doesn't count toward `max_unplanned`.
-- A redirect that leads nowhere is a refusal: `forwarding_loop` if any of its destinations looped, or else `forwarding_limit`, or `not_found` if it names nobody. One that comes at or after the deadline isn't followed, and counts as `no_answer`.
+- A redirect that leads nowhere is a refusal: `no_answer` if any of its destinations was held, or else `forwarding_loop` if any looped, or else `forwarding_limit`, or `not_found` if it names nobody. One that comes at or after the deadline isn't followed, and counts as `no_answer`. So does one from the search that comes at or after `fall_back_after`.
 - Cancellations come before the final answer in a list of actions, and only hang-ups ever follow it.
 - A report, action, answer, acceptance or history event prints its session after " on ", and leaves both out if the session is empty.
+- An empty redirect prints as "redirects to nobody", and empty progress as "reports progress".
+
+These are the finer points of last resorts.
+
+- A destination that's also a target is only a target. If a last resort is listed twice, its first entry is used, even if only the second covers the reason.
+- `fall_back_after` is ignored if it's not before the deadline, or if the plan has no last resorts, as when all that it lists are targets. It may be 0s, and then no target is rung.
+- `fall_back_after` ends the search even if no last resort covers the reason. The caller is then answered.
+- The reason for falling back is fixed when the search ends. What the last resorts say can change the caller's answer, but not which of them are tried.
+- A redirect to a last resort that's waiting is held, even if that one doesn't cover the reason, and doesn't count toward loops. One to a last resort that has been invited is like any other.
+- Once the call has fallen back, no stage starts, and every redirect is followed until the deadline. It can invite a target whose stage never started.
+- Last resorts are `waiting` from the start, are skipped if the call ends without them, and don't count toward `max_unplanned`.
