@@ -37,8 +37,10 @@ pub type CancelCause = accepted_elsewhere | refused_elsewhere | timed_out | aban
 Report is Shown {
   fn text(self) -> Text {
     match self {
+      :progress(news) if news.is_empty() => "reports progress"
       :progress(news) => "reports {news}"
       :accepted(session) => with_session("accepts", session)
+      :redirected(targets) if targets.is_empty() => "redirects to nobody"
       :redirected(targets) => "redirects to {targets.join(", ")}"
       :refused(refusal) => "refuses ({refusal})"
       :refused_for_everyone(refusal) => "refuses for everyone ({refusal})"

@@ -32,6 +32,15 @@ test "whatever names a session ends with it, or reads whole without it" (name: T
   expect "{Event.hung_up(session)}" == "hung up{ending}"
 }
 
+test "a redirect or progress with nothing in it still reads whole" {
+  expect "{Report.redirected([])}" == "redirects to nobody"
+  expect "{Report.redirected(["home", "car"])}" == "redirects to home, car"
+  expect "{Report.progress("")}" == "reports progress"
+  expect "{Report.progress("ringing")}" == "reports ringing"
+  expect "{Event.reported(:redirected([]))}" == "redirects to nobody"
+  expect "{Event.reported(:progress(""))}" == "reports progress"
+}
+
 fn printed_events(call: Call, destination: Str) -> List<Text> {
   history_of(call, destination).map(((_, event)) => "{event}")
 }
