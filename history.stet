@@ -42,8 +42,8 @@ pub type Event =
   | won(Text)
   | hung_up(Text)
 
-// What became of one destination that a redirect named.
-pub type Forward = invited | already_invited | looped | over_limit
+// What became of one destination that a redirect named. A last resort that's waiting is `held`.
+pub type Forward = invited | already_invited | looped | over_limit | held
 
 Status is Shown {
   fn text(self) -> Text {

@@ -1,5 +1,7 @@
 // Whom a call should ring, and when.
 
+import ./refusals { Reason }
+
 pub type Delay = Duration where it >= 0s
 pub type TimeLimit = Duration where it > 0s
 
@@ -12,6 +14,19 @@ pub data Target {
   ring_for: TimeLimit? = none,
 }
 
+// Somewhere to send the call when the targets have come to nothing, such as voicemail.
+pub data LastResort {
+  destination: Text,
+  // From the invitation. With none, it rings until the call ends.
+  ring_for: TimeLimit? = none,
+  // It's only invited if the search failed for one of these reasons.
+  covers: List<Reason> = beyond_mending,
+}
+
+// The caller should hear of what they can mend, and try again.
+const beyond_mending: List<Reason> =
+  Reason.all.filter(reason => reason is not (:needs_credentials | :unsupported))
+
 pub data Plan {
   // If a destination is listed twice, only the entry with the shortest delay is used.
   targets: List<Target>,
@@ -23,4 +38,8 @@ pub data Plan {
   // How many destinations from outside the plan its redirects may add, in all. Set it if you don't
   // trust the destinations, since one could otherwise make up new ones until the deadline.
   max_unplanned: Size? = none,
+  // These are tried one at a time, in order, once the search among the targets has ended. One
+  // that's also a target is only a target, and if one is listed twice, only its first entry is
+  // used.
+  last_resorts: List<LastResort> = [],
 }

@@ -16,6 +16,7 @@ import ./changes {
   keeps_ended, keeps_histories, moves, moves_nobody, only_invites, times_out,
 }
 import ./choosing { best_refusal, is_most_useful }
+import ./fallback { Fallback }
 import ./forwarding { Redirects, dead_end }
 import ./history
 import ./messages
@@ -26,6 +27,7 @@ import ./switchboard { Switchboard }
 
 pub type Plan = plans.Plan
 pub type Target = plans.Target
+pub type LastResort = plans.LastResort
 pub type Delay = plans.Delay
 pub type TimeLimit = plans.TimeLimit
 
@@ -55,6 +57,7 @@ pub unique type Call {
   plan: Plan,
   board: Switchboard,
   schedule: Schedule,
+  fallback: Fallback,
   redirects: Redirects = Redirects.new(),
   unplanned: Size = 0,
 }
@@ -106,7 +109,9 @@ pub fn Call.new(take plan: Plan) -> Call {
   soonest_first = plan.targets.sorted_by(target => target.delay)
   var board = Switchboard.new()
   for target in soonest_first { board.add(target.destination, target.ring_for) }
-  Call { plan, board, schedule: Schedule.new(soonest_first) }
+  fallback = Fallback.new(plan.last_resorts, board)
+  for resort in plan.last_resorts { board.add(resort.destination, resort.ring_for) }
+  Call { plan, board, schedule: Schedule.new(soonest_first), fallback }
 }
 
 // Does whatever has come due by `now`.
@@ -350,6 +355,7 @@ fn Call.redirect(edit self, from: Str, targets: [Text]) {
     invariant every i in 0..at {
       match forwards[i] {
         :looped => loops.has(targets[i])
+        :held => not loops.has(targets[i]) and @fallback.has(targets[i])
         :over_limit => not loops.has(targets[i]) and @has_no_room_for(targets[i])
         :invited | :already_invited => not loops.has(targets[i]) and @board.was_invited(targets[i])
       }
@@ -359,7 +365,7 @@ fn Call.redirect(edit self, from: Str, targets: [Text]) {
     invariant only_invites(old @board, @board, apart_from: none)
 
     forward = if loops.has(target) { Forward.looped } else { @forward(from, target) }
-    if forward is not :over_limit { reached.add(target) }
+    if forward is not (:over_limit | :held) { reached.add(target) }
     events.push(:forwarded_to(target, forward))
     forwards.push(forward)
   }
@@ -395,13 +401,15 @@ fn Call.redirect(edit self, from: Str, targets: [Text]) {
   }
 }
 
-// Invites one target of a redirect at once, even if the plan has it in a later stage.
+// Invites one target of a redirect at once, even if the plan has it in a later stage. Only a last
+// resort has to wait its turn.
 fn Call.forward(edit self, from: Str, target: Str) -> Forward {
   proved require @board.status(from) == :ringing and not @is_out_of_time()
   claim only_invites(old @board, @board, apart_from: none)
   claim @board.status(from) == :ringing
   claim match result {
     :looped => false
+    :held => @fallback.has(target)
     :over_limit => @has_no_room_for(target)
     :invited | :already_invited => @board.was_invited(target)
   }
@@ -414,6 +422,7 @@ fn Call.forward(edit self, from: Str, target: Str) -> Forward {
   claim cancels_exactly(old @board, @board, @board.outbox)
 
   if @board.was_invited(target) { return :already_invited }
+  if @fallback.has(target) { return :held }
   if @board.status(target) is none {
     if @plan.max_unplanned is some(limit) and @unplanned >= limit { return :over_limit }
     @unplanned += 1
@@ -479,9 +488,9 @@ fn Call.is_exhausted(self) -> Bool {
   claim if result { not @is_worth_waiting() }
   claim if not result and @schedule.is_next_waiting(@board) { @is_worth_waiting() }
 
-  if @board.is_exhausted() { return true }
-  if @board.roster.ringing > 0 or @should_bring_forward() { return false }
-  @schedule.next_start() is some(at) and at >= @plan.give_up_after
+  if @board.roster.ringing > 0 { return false }
+  at = @schedule.next_start() else return true
+  at >= @plan.give_up_after and not @should_bring_forward()
 }
 
 fn Call.should_bring_forward(self) -> Bool { @board.has_fallen_silent() and not @plan.keep_delays }

@@ -69,10 +69,6 @@ pub spec fn Switchboard.is_open(self, destination: Str) -> Bool {
   @status(destination) is some(:waiting | :ringing)
 }
 
-pub spec fn Switchboard.has_open_branch(self) -> Bool {
-  any destination: Text { @is_open(destination) }
-}
-
 // When a destination's time to ring would be up, if it were invited now.
 pub spec fn Switchboard.time_up(self, destination: Str) -> Duration? {
   @now + try @roster.branches.get(destination)?.ring_for
@@ -109,15 +105,6 @@ pub fn Switchboard.has_fallen_silent(self) -> Bool {
   spec first = @roster.branches.values().first_where(branch => branch.status is not :waiting)
   prove if first is some(branch) { @status(branch.destination) == branch.status }
   @roster.ringing == 0 and @roster.waiting < @roster.branches.size
-}
-
-// Whether every branch has ended.
-pub fn Switchboard.is_exhausted(self) -> Bool {
-  claim result == not @has_open_branch()
-
-  spec first = @roster.branches.values().first_where(branch => branch.status is :waiting | :ringing)
-  prove if first is some(branch) { @is_open(branch.destination) }
-  @roster.ringing == 0 and @roster.waiting == 0
 }
 
 // Reports may be stamped by several tasks and arrive out of order, so time never moves back.

@@ -1,16 +1,22 @@
 import random { Rng }
-import ringing { Acceptance, Action, Call, NotInvited, Plan, Reason, Refusal, Report, Target }
+import ringing {
+  Acceptance, Action, Call, LastResort, NotInvited, Plan, Reason, Refusal, Report, Target,
+}
 import ./helpers { ring_all }
 import ./model { Model }
 
 // Generated lists of steps would mostly end the call at once, so these are drawn with weights.
 test "random calls match the model, and harm nobody" (seed: u32) {
   var rng = random.new(seed)
-  for _ in 0..20 { check_call(edit rng) }
+  for _ in 0..20 { check_call(any_plan(edit rng), edit rng) }
 }
 
-fn check_call(edit rng: Rng) {
-  plan = any_plan(edit rng)
+test "so do random calls with last resorts" (seed: u32) {
+  var rng = random.new(seed)
+  for _ in 0..20 { check_call(any_plan_with_last_resorts(edit rng), edit rng) }
+}
+
+fn check_call(plan: Plan, edit rng: Rng) {
   var call = Call.new(plan), model = Model.new(plan)
   var sent = List<Action>(), acceptances = List<Acceptance>(), now = 0s
   for _ in 0..40 {
@@ -110,17 +116,32 @@ test "however four destinations all redirect to each other, the caller hears of 
 
 fn any_name(edit rng: Rng) -> Text { "line {rng.below(6)}" }
 
+fn any_ring_for(edit rng: Rng) -> ringing.TimeLimit? {
+  if rng.below(2) == 0 { none } else { (rng.below(10) + 1) * 1s }
+}
+
 fn any_plan(edit rng: Rng) -> Plan {
   Plan {
     targets: List.filled_by(rng.below(6), _ => Target {
       destination: any_name(edit rng),
       delay: rng.below(4) * rng.below(3) * 2s,
-      ring_for: if rng.below(2) == 0 { none } else { (rng.below(10) + 1) * 1s },
+      ring_for: any_ring_for(edit rng),
     }),
     give_up_after: (rng.below(30) + 1) * 1s,
     keep_delays: rng.below(3) == 0,
     max_unplanned: if rng.below(2) == 0 { none } else { rng.below(3) },
   }
+}
+
+fn any_plan_with_last_resorts(edit rng: Rng) -> Plan {
+  plan = any_plan(edit rng)
+  last_resorts = List.filled_by(rng.below(5) + 1, _ => LastResort {
+    destination: any_name(edit rng),
+    ring_for: any_ring_for(edit rng),
+    covers: Reason.all.filter(_ => rng.below(4) > 0),
+  })
+
+  Plan { ..plan, last_resorts }
 }
 
 fn any_report(edit rng: Rng) -> Report {

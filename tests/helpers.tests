@@ -1,4 +1,4 @@
-import ringing { Acceptance, Call, Event, Plan, Reason, Refusal, Target }
+import ringing { Acceptance, Call, Event, LastResort, Plan, Reason, Refusal, Target }
 
 pub const busy = Refusal { reason: :busy }
 pub const declined = Refusal { reason: :declined }
@@ -17,9 +17,22 @@ pub const most_useful_first: List<Reason> = [
   :not_found,
 ]
 
+pub const service = LastResort { destination: "service", ring_for: 10s, covers: [:busy] }
+pub const voicemail = LastResort { destination: "voicemail" }
+
+pub const voicemail_plan = Plan {
+  targets: [Target { destination: "desk", ring_for: 15s }, Target { destination: "mobile" }],
+  last_resorts: [service, voicemail],
+  give_up_after: 60s,
+}
+
 // Returns a call that has just invited the targets that have no delay, and gives up after a minute.
 pub fn start(take targets: List<Target>, keep_delays: Bool = false) -> Call {
-  var call = Call.new(Plan { targets, give_up_after: 1m, keep_delays })
+  start_plan(Plan { targets, give_up_after: 1m, keep_delays })
+}
+
+pub fn start_plan(take plan: Plan) -> Call {
+  var call = Call.new(plan)
   _ = call.advance(0s)
   call
 }
@@ -35,4 +48,8 @@ pub fn picked_up(destination: Str, session: Str = "1") -> Acceptance {
 pub fn history_of(call: Call, destination: Str) -> List<(Duration, Event)> {
   branch = call.branch(destination) else panic("there's no such branch")
   branch.history.map(entry => (entry.at, entry.event))
+}
+
+pub fn printed_events(call: Call, destination: Str) -> List<Text> {
+  history_of(call, destination).map(((_, event)) => "{event}")
 }

@@ -6,7 +6,8 @@ import ringing {
 }
 import ./helpers { most_useful_first }
 
-type Phase = waiting(Duration) | ringing(Duration) | over(Status)
+// A last resort is `in_reserve` for the reasons that it covers.
+type Phase = waiting(Duration) | in_reserve(List<Reason>) | ringing(Duration) | over(Status)
 
 type Line {
   name: Text,
@@ -35,6 +36,15 @@ pub fn Model.new(plan: Plan) -> Model {
       name: target.destination,
       ring_for: target.ring_for,
       phase: :waiting(target.delay),
+    })
+  }
+
+  for resort in plan.last_resorts {
+    if model.find(resort.destination) is not none { continue }
+    model.lines.push(Line {
+      name: resort.destination,
+      ring_for: resort.ring_for,
+      phase: :in_reserve(resort.covers),
     })
   }
 
@@ -125,7 +135,7 @@ fn Model.is_worth_waiting(self) -> Bool {
   @lines.any(line => match line.phase {
     :ringing(_) => true
     :waiting(until) => until < @plan.give_up_after
-    :over(_) => false
+    :in_reserve(_) | :over(_) => false
   })
 }
 
@@ -134,7 +144,7 @@ fn Model.end(edit self, answer: Answer, cause: CancelCause) {
   for line in copy @lines {
     match line.phase {
       :ringing(_) => @cancel(line.name, cause)
-      :waiting(_) => {
+      :waiting(_) | :in_reserve(_) => {
         @set_phase(line.name, :over(:skipped))
         @note(line.name, :skipped)
       }
@@ -157,15 +167,18 @@ fn Model.follow(edit self, from: Str, targets: [Text]) -> Reason? {
     @note(from, :forwarded_to(name, forward))
   }
 
+  counted = targets.filter(name => not @is_in_reserve(name))
   for edit line in @lines {
-    if line.name == from { line.sent_to = targets }
+    if line.name == from { line.sent_to = counted }
   }
 
-  if onward.any(name => @find(name) is not none) { return none }
+  if onward.any(name => @actions.has(:invite(name))) { return none }
+  if counted.size < targets.size { return :no_answer }
   if onward.size < targets.size { :forwarding_loop } else { :forwarding_limit }
 }
 
 fn Model.forward(edit self, from: Str, name: Str) -> Forward {
+  if @is_in_reserve(name) { return :held }
   if @find(name) is none {
     if @plan.max_unplanned == Size(@added) { return :over_limit }
     @added += 1
@@ -229,6 +242,8 @@ fn Model.note(edit self, name: Str, event: Event) {
 
 fn Model.find(self, name: Str) -> Line? { @lines.first_where(line => line.name == name) }
 
+fn Model.is_in_reserve(self, name: Str) -> Bool { @find(name)?.phase is some(:in_reserve(_)) }
+
 fn Model.set_phase(edit self, name: Str, phase: Phase) {
   for edit line in @lines {
     if line.name == name { line.phase = phase }
@@ -239,7 +254,7 @@ fn Line.due(self) -> Duration? {
   match @phase {
     :waiting(until) => until
     :ringing(since) => since + try @ring_for
-    :over(_) => none
+    :in_reserve(_) | :over(_) => none
   }
 }
 
@@ -253,7 +268,7 @@ fn Line.refusal(self) -> Refusal? {
 
 fn Line.status(self) -> Status {
   match @phase {
-    :waiting(_) => :waiting
+    :waiting(_) | :in_reserve(_) => :waiting
     :ringing(_) => :ringing
     :over(status) => status
   }

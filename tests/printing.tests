@@ -1,5 +1,5 @@
 import ringing { Acceptance, Action, Answer, Call, Event, Plan, Report, Target }
-import ./helpers { history_of }
+import ./helpers { printed_events }
 
 test "an empty session is left out of the log" {
   targets: List<Target> = [
@@ -39,8 +39,4 @@ test "a redirect or progress with nothing in it still reads whole" {
   expect "{Report.progress("ringing")}" == "reports ringing"
   expect "{Event.reported(:redirected([]))}" == "redirects to nobody"
   expect "{Event.reported(:progress(""))}" == "reports progress"
-}
-
-fn printed_events(call: Call, destination: Str) -> List<Text> {
-  history_of(call, destination).map(((_, event)) => "{event}")
 }
