@@ -2,7 +2,7 @@
 
 import ./messages { CancelCause, Report, with_session }
 import ./plans { TimeLimit }
-import ./refusals { Refusal }
+import ./refusals { Reason, Refusal }
 
 pub data Branch {
   destination: Text,
@@ -11,8 +11,8 @@ pub data Branch {
   history: List<Entry> = [],
 }
 
-// Where a branch stands. Only `ringing` keeps the caller waiting, and `waiting` if its stage can
-// start before the deadline.
+// Where a branch stands. Only `ringing` keeps the caller waiting, and `waiting` if its turn can
+// still come.
 pub type Status =
   | waiting
   // The call ended before this destination's turn.
@@ -32,6 +32,8 @@ pub data Entry { at: Duration, event: Event }
 pub type Event =
   // This comes just before `invited`, and names the destination whose redirect led here.
   | forwarded_from(Text)
+  // So does this, with the reason why the call fell back.
+  | last_resort(Reason)
   | invited
   | skipped
   // Every report is kept, even one that changed nothing.
@@ -64,6 +66,7 @@ Event is Shown {
   fn text(self) -> Text {
     match self {
       :forwarded_from(sender) => "forwarded from {sender}"
+      :last_resort(reason) => "last resort ({reason.name})"
       :invited => "invited"
       :skipped => "skipped"
       :reported(report) => "{report}"

@@ -25,7 +25,7 @@ pub type Answer =
   // Nobody accepted, and this destination's refusal was the most useful.
   | refused(Text, Refusal)
   | refused_for_everyone(Text, Refusal)
-  // The plan was empty, or its first stage couldn't start before the deadline.
+  // No stage could start in time, and no last resort stood in.
   | nobody_invited
   | abandoned
 

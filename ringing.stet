@@ -310,6 +310,9 @@ pub fn Call.next_due(self) -> Duration? {
 // Returns the final answer, or none while the caller is waiting.
 pub fn Call.answer(self) -> Answer? { @board.answer }
 
+// Returns why the search failed, once a last resort has been invited.
+pub fn Call.fallback_reason(self) -> Reason? { @fallback.reason }
+
 // Returns a copy of every branch, with its history.
 pub fn Call.branches(self) -> List<Branch> { @board.roster.branches.values() }
 
@@ -462,7 +465,26 @@ fn Call.catch_up(edit self) {
 
   if @board.answer is not none { return }
   if not @is_out_of_time() { @run_schedule() }
-  if @is_out_of_time() or @is_exhausted() { @board.finish(@best_refusal(), cause: :timed_out) }
+  if not @is_out_of_time() and not @is_exhausted() { return }
+  if not @fall_back() { @board.finish(@best_refusal(), cause: :timed_out) }
+}
+
+// Invites the next last resort that covers the reason, and returns whether there was one in time.
+fn Call.fall_back(edit self) -> Bool {
+  if @is_out_of_time() or not @fallback.has_any_left() { return false }
+  reason = @fallback.reason else reason_for(@best_refusal())
+  destination = @fallback.take_next(reason) else return false
+
+  // The stages that haven't started never will.
+  @schedule = Schedule.new([])
+  @board.record(destination, :last_resort(reason))
+  invite(edit @board, edit @schedule, destination)
+  true
+}
+
+// Returns the reason for falling back, from the answer that the search would have given.
+fn reason_for(answer: Answer) -> Reason {
+  if answer is :refused(_, refusal) { refusal.reason } else { :unavailable }
 }
 
 fn Call.best_refusal(self) -> Answer {

@@ -41,7 +41,7 @@ fn check_call(plan: Plan, edit rng: Rng) {
     }
 
     expect sent == model.actions and call.answer() == model.answer
-    expect call.branches() == model.branches()
+    expect call.branches() == model.branches() and call.fallback_reason() == model.reason
   }
 
   while call.next_due() is some(due) {

@@ -6,8 +6,14 @@ import ringing {
 }
 import ./helpers { most_useful_first }
 
-// A last resort is `in_reserve` for the reasons that it covers.
-type Phase = waiting(Duration) | in_reserve(List<Reason>) | ringing(Duration) | over(Status)
+type Phase =
+  | waiting(Duration)
+  // A target that was still waiting when the search ended.
+  | passed_over
+  // A last resort that's waiting, with the reasons that it covers.
+  | in_reserve(List<Reason>)
+  | ringing(Duration)
+  | over(Status)
 
 type Line {
   name: Text,
@@ -23,6 +29,7 @@ pub type Model {
   now: Duration = 0s,
   added: Int = 0,
   pub answer: Answer? = none,
+  pub reason: Reason? = none,
   pub actions: List<Action> = [],
 }
 
@@ -93,7 +100,7 @@ pub fn Model.advance(edit self, now: Duration) {
     if line.phase is :waiting(at) and at <= @now { @invite(line.name) }
   }
 
-  if not @is_worth_waiting() { @give_up() }
+  if not @is_worth_waiting() { @fall_back() }
 }
 
 pub fn Model.report(edit self, now: Duration, from: Str, report: Report) {
@@ -135,7 +142,7 @@ fn Model.is_worth_waiting(self) -> Bool {
   @lines.any(line => match line.phase {
     :ringing(_) => true
     :waiting(until) => until < @plan.give_up_after
-    :in_reserve(_) | :over(_) => false
+    :passed_over | :in_reserve(_) | :over(_) => false
   })
 }
 
@@ -144,7 +151,7 @@ fn Model.end(edit self, answer: Answer, cause: CancelCause) {
   for line in copy @lines {
     match line.phase {
       :ringing(_) => @cancel(line.name, cause)
-      :waiting(_) | :in_reserve(_) => {
+      :waiting(_) | :passed_over | :in_reserve(_) => {
         @set_phase(line.name, :over(:skipped))
         @note(line.name, :skipped)
       }
@@ -203,16 +210,33 @@ fn Model.leads_to(self, start: Str, goal: Str) -> Bool {
   reached.has(goal)
 }
 
-fn Model.give_up(edit self) {
+fn Model.fall_back(edit self) {
+  reason = @reason else if @most_useful() is :refused(_, best) { best.reason } else { :unavailable }
+  next = @lines.first_where(line => line.phase is :in_reserve(covers) and covers.has(reason))
+  name: Text = next?.name else return @give_up()
+
+  // From now on, only a redirect can invite a target.
+  for edit line in @lines {
+    if line.phase is :waiting(_) { line.phase = :passed_over }
+  }
+
+  @reason = reason
+  @note(name, :last_resort(reason))
+  @invite(name)
+}
+
+fn Model.give_up(edit self) { @end(@most_useful(), :timed_out) }
+
+fn Model.most_useful(self) -> Answer {
   for reason in most_useful_first {
-    for line in copy @lines {
+    for line in @lines {
       if line.refusal() is some(refusal) and refusal.reason == reason {
-        return @end(:refused(line.name, refusal), :timed_out)
+        return :refused(line.name, refusal)
       }
     }
   }
 
-  @end(:nobody_invited, :timed_out)
+  :nobody_invited
 }
 
 fn Model.invite(edit self, name: Str) {
@@ -254,7 +278,7 @@ fn Line.due(self) -> Duration? {
   match @phase {
     :waiting(until) => until
     :ringing(since) => since + try @ring_for
-    :in_reserve(_) | :over(_) => none
+    :passed_over | :in_reserve(_) | :over(_) => none
   }
 }
 
@@ -268,7 +292,7 @@ fn Line.refusal(self) -> Refusal? {
 
 fn Line.status(self) -> Status {
   match @phase {
-    :waiting(_) | :in_reserve(_) => :waiting
+    :waiting(_) | :passed_over | :in_reserve(_) => :waiting
     :ringing(_) => :ringing
     :over(status) => status
   }
