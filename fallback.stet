@@ -27,6 +27,9 @@ pub fn Fallback.new(listed: [LastResort], board: Switchboard) -> Fallback {
 
 pub fn Fallback.has(self, destination: Str) -> Bool { @covered.has(destination) }
 
+// Whether there are last resorts, and the call hasn't yet fallen back on them.
+pub fn Fallback.is_pending(self) -> Bool { @reason is none and not @covered.is_empty() }
+
 pub fn Fallback.has_any_left(self) -> Bool { @passed < @covered.size }
 
 // Returns the next last resort that covers the reason, or else changes nothing. A call only has one

@@ -33,7 +33,7 @@ pub data Plan {
   // The caller is answered by this time, even if no destination says a word.
   give_up_after: TimeLimit,
   // Whether a stage waits out its delay even when the earlier ones have all stopped ringing. The
-  // caller isn't kept waiting for one that's due at or after the deadline.
+  // caller isn't kept waiting for one that's due too late to start.
   keep_delays: Bool = false,
   // How many destinations from outside the plan its redirects may add, in all. Set it if you don't
   // trust the destinations, since one could otherwise make up new ones until the deadline.
@@ -42,4 +42,6 @@ pub data Plan {
   // that's also a target is only a target, and if one is listed twice, only its first entry is
   // used.
   last_resorts: List<LastResort> = [],
+  // The search ends by this time, to make way for the last resorts. It's ignored if there are none.
+  fall_back_after: Delay? = none,
 }

@@ -301,7 +301,7 @@ pub fn Call.next_due(self) -> Duration? {
   if @board.answer is not none { return none }
   if @is_exhausted() { return @board.now }
 
-  var due: Duration = @plan.give_up_after
+  var due = @cutoff()
   if @schedule.next_start() is some(at) { due = min(due, at) }
   if @schedule.next_timeout() is some(at) { due = min(due, at) }
   due
@@ -337,7 +337,7 @@ fn Call.redirect(edit self, from: Str, targets: [Text]) {
   }
 
   if @board.status(from) != :ringing { return }
-  if @is_out_of_time() {
+  if @is_cut_off() {
     @board.refuse(from, Refusal { reason: :no_answer })
     return
   }
@@ -464,8 +464,8 @@ fn Call.catch_up(edit self) {
   }
 
   if @board.answer is not none { return }
-  if not @is_out_of_time() { @run_schedule() }
-  if not @is_out_of_time() and not @is_exhausted() { return }
+  if not @is_cut_off() { @run_schedule() }
+  if not @is_cut_off() and not @is_exhausted() { return }
   if not @fall_back() { @board.finish(@best_refusal(), cause: :timed_out) }
 }
 
@@ -475,7 +475,8 @@ fn Call.fall_back(edit self) -> Bool {
   reason = @fallback.reason else reason_for(@best_refusal())
   destination = @fallback.take_next(reason) else return false
 
-  // The stages that haven't started never will.
+  // The search is over, so the stages that haven't started never will.
+  @board.cancel_all(:timed_out)
   @schedule = Schedule.new([])
   @board.record(destination, :last_resort(reason))
   invite(edit @board, edit @schedule, destination)
@@ -505,14 +506,25 @@ fn Call.best_refusal(self) -> Answer {
 
 fn Call.is_out_of_time(self) -> Bool { @board.now >= @plan.give_up_after }
 
-// Whether nobody is ringing, and no stage can invite anybody before the deadline.
+// When whoever is ringing has to stop. That's the deadline, unless the search has to end sooner.
+fn Call.cutoff(self) -> Duration {
+  if @fallback.is_pending() and @plan.fall_back_after is some(at) and at < @plan.give_up_after {
+    return at
+  }
+
+  @plan.give_up_after
+}
+
+fn Call.is_cut_off(self) -> Bool { @board.now >= @cutoff() }
+
+// Whether nobody is ringing, and no stage can invite anybody before the cutoff.
 fn Call.is_exhausted(self) -> Bool {
   claim if result { not @is_worth_waiting() }
   claim if not result and @schedule.is_next_waiting(@board) { @is_worth_waiting() }
 
   if @board.roster.ringing > 0 { return false }
   at = @schedule.next_start() else return true
-  at >= @plan.give_up_after and not @should_bring_forward()
+  at >= @cutoff() and not @should_bring_forward()
 }
 
 fn Call.should_bring_forward(self) -> Bool { @board.has_fallen_silent() and not @plan.keep_delays }

@@ -180,6 +180,12 @@ pub fn Switchboard.cancel(edit self, destination: Str, cause: CancelCause) {
   @record(destination, :canceled(cause))
 }
 
+// Withdraws every invitation that's still ringing. It only visits the branches if there is one.
+pub fn Switchboard.cancel_all(edit self, cause: CancelCause) {
+  if @roster.ringing == 0 { return }
+  for destination in @roster.branches.keys() { @cancel(destination, cause) }
+}
+
 fn Switchboard.skip(edit self, destination: Str) {
   claim if (old self).status(destination) == :waiting {
     moves(old self, self, destination, to: :skipped)

@@ -141,7 +141,8 @@ fn any_plan_with_last_resorts(edit rng: Rng) -> Plan {
     covers: Reason.all.filter(_ => rng.below(4) > 0),
   })
 
-  Plan { ..plan, last_resorts }
+  fall_back_after: ringing.Delay? = if rng.below(4) == 0 { none } else { rng.below(15) * 1s }
+  Plan { ..plan, last_resorts, fall_back_after }
 }
 
 fn any_report(edit rng: Rng) -> Report {

@@ -23,6 +23,7 @@ pub const voicemail = LastResort { destination: "voicemail" }
 pub const voicemail_plan = Plan {
   targets: [Target { destination: "desk", ring_for: 15s }, Target { destination: "mobile" }],
   last_resorts: [service, voicemail],
+  fall_back_after: 30s,
   give_up_after: 60s,
 }
 

@@ -25,6 +25,7 @@ type Line {
 
 pub type Model {
   plan: Plan,
+  search_ends: Duration,
   lines: List<Line> = [],
   now: Duration = 0s,
   added: Int = 0,
@@ -36,7 +37,7 @@ pub type Model {
 const no_answer = Refusal { reason: :no_answer }
 
 pub fn Model.new(plan: Plan) -> Model {
-  var model = Model { plan }
+  var model = Model { plan, search_ends: plan.give_up_after }
   for target in plan.targets.sorted_by(target => target.delay) {
     if model.find(target.destination) is not none { continue }
     model.lines.push(Line {
@@ -48,6 +49,7 @@ pub fn Model.new(plan: Plan) -> Model {
 
   for resort in plan.last_resorts {
     if model.find(resort.destination) is not none { continue }
+    if plan.fall_back_after is some(at) { model.search_ends = min(at, model.search_ends) }
     model.lines.push(Line {
       name: resort.destination,
       ring_for: resort.ring_for,
@@ -63,6 +65,7 @@ pub fn Model.next_due(self) -> Duration? {
   if not @is_worth_waiting() { return @now }
   var times = @lines.filter_map(line => line.due())
   times.push(@plan.give_up_after)
+  if @reason is none { times.push(@search_ends) }
   times.min()
 }
 
@@ -79,6 +82,7 @@ pub fn Model.advance(edit self, now: Duration) {
   @now = max(@now, now)
   if @answer is not none { return }
   if @now >= @plan.give_up_after { return @give_up() }
+  if @is_search_overdue() { return @fall_back() }
 
   for line in @lines.sorted_by(line => (line.due() else 0s, line.name[..])) {
     if line.phase is :ringing(_) and line.due() is some(at) and at <= @now {
@@ -138,10 +142,12 @@ pub fn Model.abandon(edit self, now: Duration) {
   @end(:abandoned, :abandoned)
 }
 
+fn Model.is_search_overdue(self) -> Bool { @reason is none and @now >= @search_ends }
+
 fn Model.is_worth_waiting(self) -> Bool {
   @lines.any(line => match line.phase {
     :ringing(_) => true
-    :waiting(until) => until < @plan.give_up_after
+    :waiting(until) => until < @search_ends
     :passed_over | :in_reserve(_) | :over(_) => false
   })
 }
@@ -165,7 +171,7 @@ fn Model.end(edit self, answer: Answer, cause: CancelCause) {
 
 // Returns why the redirect led nowhere, if it did.
 fn Model.follow(edit self, from: Str, targets: [Text]) -> Reason? {
-  if @now >= @plan.give_up_after { return :no_answer }
+  if @now >= @plan.give_up_after or @is_search_overdue() { return :no_answer }
   if targets.is_empty() { return :not_found }
 
   onward = targets.filter(target => not @leads_to(target, from))
@@ -214,6 +220,10 @@ fn Model.fall_back(edit self) {
   reason = @reason else if @most_useful() is :refused(_, best) { best.reason } else { :unavailable }
   next = @lines.first_where(line => line.phase is :in_reserve(covers) and covers.has(reason))
   name: Text = next?.name else return @give_up()
+
+  for line in copy @lines {
+    if line.phase is :ringing(_) { @cancel(line.name, :timed_out) }
+  }
 
   // From now on, only a redirect can invite a target.
   for edit line in @lines {
