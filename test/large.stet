@@ -1,7 +1,7 @@
 // Runs calls that are far larger than generated tests reach. It takes minutes, and not seconds, if
 // handling a report means looking at every branch.
 
-import ringing { Call, Plan, Reason, Refusal, Target }
+import ringing { Call, LastResort, Plan, Reason, Refusal, Target }
 import tasks
 
 const size = 100_000
@@ -12,6 +12,7 @@ fn main() {
   everyone_times_out_in_turn()
   half_are_too_late()
   a_long_chain_loops()
+  tasks.isolated(limits: limits, () => last_resorts_are_tried_in_turn())
 
   // A loop may be short, and a destination may lead to few others. Then a redirect should be quick,
   // however many others came before it.
@@ -50,6 +51,32 @@ fn half_are_too_late() {
   }
 
   check_answer(call, "0", :busy)
+}
+
+// A wide search is cut off. Then half of the last resorts cover the reason, and each of those
+// either times out or forwards to one that's held.
+fn last_resorts_are_tried_in_turn() {
+  targets = List.filled_by(size, n => Target { destination: "desk {n}" })
+  last_resorts = List.filled_by(2 * size, n => LastResort {
+    destination: "{n}",
+    ring_for: 1s,
+    covers: if n < size { [:busy] } else { [:no_answer] },
+  })
+
+  var call = Call.new(Plan { targets, last_resorts, fall_back_after: 1s, give_up_after: size * 2s })
+  _ = call.advance(0s)
+  var actions = call.advance(1s)
+  for n in size..2 * size {
+    if actions.last() != :invite("{n}") { panic("a last resort missed its turn") }
+    now = call.next_due() else panic("the caller wasn't kept waiting")
+    actions = if n % 2 == 0 {
+      call.advance(now)
+    } else {
+      call.report(now, "{n}", :redirected(["0"]))
+    }
+  }
+
+  check_answer(call, "desk 0", :no_answer)
 }
 
 fn a_long_chain_loops() {
