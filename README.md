@@ -1,5 +1,5 @@
 # ringing
-Forks one invitation to many destinations, side by side or in stages. It follows redirects, finds forwarding loops, cancels the losers, hangs up late acceptances, and chooses the most useful refusal when nobody accepts.
+Forks one invitation to many destinations, side by side or in stages. It follows redirects, finds forwarding loops, cancels the losers, hangs up late acceptances, and falls back on last resorts such as voicemail. When nobody accepts, it chooses the most useful refusal.
 
 The package sends nothing and reads no clock, so it suits a phone call as well as a request for help. You tell a `Call` what happened and when, and it returns the actions to carry out, in order.
 
@@ -41,6 +41,7 @@ demo/main.stet has a whole loop to start from, and prints each branch's history.
 | `report(now, from, report)` | Takes in a destination's report, and then advances. It fails with `NotInvited`, and changes nothing, if `from` wasn't invited. |
 | `abandon(now)` | Ends the call because the caller has left. |
 | `answer()` | Returns the final answer, if there is one yet. |
+| `fallback_reason()` | Says why the search failed, once a last resort has been invited. |
 | `branches()`, `branch(destination)` | Return each branch's status, and its history with times (history.stet). |
 
 | Type | Its cases |
@@ -60,9 +61,9 @@ demo/main.stet has a whole loop to start from, and prints each branch's history.
 ## How a call goes
 **Stages.** Targets with the same `delay` are invited together, and each rings for its `ring_for`, or else until the call ends. When everyone invited so far has stopped ringing, the next stage starts at once, and later ones move up by as much. Set the plan's `keep_delays` to make them wait. At `give_up_after`, everyone still ringing is canceled and the caller is answered.
 
-The caller is answered sooner if nobody is ringing and no stage can start before that deadline, and whoever was waiting is skipped. Until then, a redirect can still invite them. The first stage never moves up, so a plan that begins at or after its deadline is answered by the first `advance`.
+Without last resorts, the caller is answered sooner if nobody is ringing and no stage can start before that deadline, and whoever was waiting is skipped. Until then, a redirect can still invite them. The first stage never moves up, so a plan that begins at or after its deadline is answered by the first `advance`.
 
-**Redirects.** Their destinations are invited at once, apart from those that have been invited before. A destination whose own redirects lead back to the sender is recorded as a loop.
+**Redirects.** Their destinations are invited at once, apart from last resorts and those that have been invited before. A destination whose own redirects lead back to the sender is recorded as a loop.
 
 **Refusals.** When nobody accepts, the caller gets the refusal whose reason comes first here, along with its `detail`. A destination that ran out of time counts as `no_answer`.
 1. The caller can mend it: `needs_credentials`, `unsupported`.
@@ -72,7 +73,45 @@ The caller is answered sooner if nobody is ringing and no stage can start before
 
 NOTES.md has the finer points.
 
-A call with 100,000 branches takes well under a second in all. The slow case is a redirect where many earlier ones lead to its sender, and many lead on from its target, as when one huge team forwards both to itself and to another. 1,000 of those take 0.04 s, and 10,000 take about five seconds.
+## Voicemail and other last resorts
+Voicemail answers instantly, so as a target it would take calls from people. List it in `last_resorts` instead, and it's only invited when nobody else is ringing and no stage can still start.
+
+```stet
+import local/ringing { Action, Call, LastResort, Plan, Target }
+
+fn main() {
+  var call = Call.new(Plan {
+    targets: [Target { destination: "desk" }, Target { destination: "mobile" }],
+    last_resorts: [
+      LastResort { destination: "service", ring_for: 10s, covers: [:busy] },
+      LastResort { destination: "voicemail" },
+    ],
+    fall_back_after: 30s,
+    give_up_after: 1m,
+  })
+
+  send(call.advance(0s))  // Invites the desk and the mobile.
+  send(call.report(5s, "desk", :redirected(["voicemail"])))  // Is held, so the mobile rings on.
+  send(call.advance(30s))  // Cancels the mobile, and invites voicemail.
+  if call.fallback_reason() == :no_answer { Console.print("Nobody is in. Leave a message.") }
+  send(call.report(31s, "voicemail", :accepted("")))  // Answers the caller.
+}
+
+fn send(actions: [Action]) {
+  for action in actions { Console.print("{action}") }
+}
+```
+
+**The search** is the targets and their redirects. It ends when nobody is ringing and no stage can still start, or at `fall_back_after`, which cuts it off as the deadline would. Set that if anyone may ring until the deadline, or there will be no time left for a last resort. It's ignored if there are none.
+
+**The reason** is that of the search's most useful refusal, or `unavailable` if it invited nobody, and it then stays fixed. A last resort is only tried if its `covers` has that reason. By default that's every reason but the two that the caller can mend.
+
+**Falling back.** The last resorts are invited one at a time, in order, whenever nobody is ringing before the deadline. If none is left, the caller gets the most useful refusal from all the branches. The first acceptance still wins, even from somebody who was canceled to make way. A refusal for everyone, or the caller's leaving, still ends the call at once.
+
+**A redirect never invites a last resort.** One that's waiting is recorded as `held`, and the sender ends as `no_answer` unless another of its destinations carries on. A last resort's own redirects are followed until the deadline, and can invite a target whose stage never started.
+
+## Speed
+A call with 100,000 branches or last resorts takes well under a second in all. The slow case is a redirect where many earlier ones lead to its sender, and many lead on from its target, as when one huge team forwards both to itself and to another. 1,000 of those take 0.04 s, and 10,000 take about five seconds.
 
 ## What's proved
 These hold for any plan, and any reports from invited destinations, in any order and at any times. The claims are in proved.stet and ringing.stet, and on the type in switchboard.stet. A branch is *open* while it's ringing or waiting for its stage. One that's waiting is *too late* if the plan only has it at or after the deadline, and stages can't move up, because of `keep_delays` or because nobody has been invited.
