@@ -79,6 +79,21 @@ pub spec fn only_invites(before: Switchboard, after: Switchboard, apart_from: St
   }
 }
 
+// Whether everyone who was ringing is canceled, and somebody who was waiting rings in their place.
+pub spec fn makes_way(before: Switchboard, after: Switchboard) -> Bool {
+  any next: Text {
+    before.status(next) == :waiting
+      and after.status(next) == :ringing
+      and not after.has_rung_out(next, by: after.now)
+      and every other: Text {
+        was = before.status(other)
+        other == next
+          or (after.status(other) == if was == :ringing { :canceled(:timed_out) } else { was }
+            and after.rings_until.get(other) == before.rings_until.get(other))
+      }
+  }
+}
+
 // Whether everyone who was ringing, apart from one destination at most, is sent a cancellation.
 pub spec fn cancels_all(
   before: Switchboard,

@@ -45,3 +45,19 @@ pub data Plan {
   // The search ends by this time, to make way for the last resorts. It's ignored if there are none.
   fall_back_after: Delay? = none,
 }
+
+pub spec fn is_target(plan: Plan, destination: Str) -> Bool {
+  plan.targets.any(target => target.destination == destination)
+}
+
+pub spec fn is_last_resort(plan: Plan, destination: Str) -> Bool {
+  plan.last_resorts.any(resort => resort.destination == destination)
+    and not is_target(plan, destination)
+}
+
+// The time by which the search has to end.
+pub spec fn search_deadline(plan: Plan) -> Duration {
+  at = plan.fall_back_after else return plan.give_up_after
+  has_last_resorts = any destination: Text { is_last_resort(plan, destination) }
+  if has_last_resorts { min(at, plan.give_up_after) } else { plan.give_up_after }
+}

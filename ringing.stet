@@ -12,15 +12,15 @@ must terminate
 part proofs/ringing
 
 import ./changes {
-  adds_no_branch, adds_only, cancels_all, cancels_exactly, ends_no_branch, invites_nobody,
-  keeps_ended, keeps_histories, moves, moves_nobody, only_invites, times_out,
+  makes_way, adds_no_branch, adds_only, cancels_all, cancels_exactly, ends_no_branch,
+  invites_nobody, keeps_ended, keeps_histories, moves, moves_nobody, only_invites, times_out,
 }
-import ./choosing { best_refusal, is_most_useful }
+import ./choosing { best_refusal, is_most_useful, offers }
 import ./fallback { Fallback }
 import ./forwarding { Redirects, dead_end }
 import ./history
 import ./messages
-import ./plans
+import ./plans { is_last_resort, is_target, search_deadline }
 import ./refusals
 import ./schedule { Schedule }
 import ./switchboard { Switchboard }
@@ -64,17 +64,37 @@ pub unique type Call {
   claim @schedule.agrees_with(@board)
 
   // The schedule loses nobody who is waiting, and only moves stages up when the plan allows it.
-  claim @schedule.follows(@plan.targets, @board)
+  // Once the call has fallen back, no stage is left in it.
+  claim if @has_fallen_back() {
+    @schedule.next_start() is none
+  } else {
+    @schedule.follows(@plan.targets, @board)
+  }
+
   claim @schedule.is_on_time() or @may_move_stages()
+
+  // The last resorts are the plan's, and nothing but falling back invites one.
+  claim @fallback.follows(@plan)
+  claim every destination: Text {
+    if @fallback.has(destination) {
+      @board.was_invited(destination) == @fallback.has_taken(destination)
+    }
+  }
 
   // Everyone in the plan has a branch, and nobody else is left waiting.
   claim if @board.answer is none {
     every target in @plan.targets { @board.status(target.destination) is not none }
   }
 
+  claim if @board.answer is none {
+    every destination: Text {
+      if @fallback.has(destination) { @board.status(destination) is not none }
+    }
+  }
+
   claim every destination: Text {
     if @board.status(destination) == :waiting {
-      @plan.targets.any(target => target.destination == destination)
+      is_target(@plan, destination) or @fallback.has(destination)
     }
   }
 
@@ -90,9 +110,14 @@ pub unique type Call {
   claim if @board.answer is none { all_lead_somewhere(@board, @redirects) }
 
   // Whatever the destinations say, a call grows no further than its plan allows.
-  claim @board.roster.branches.size <= @plan.targets.size + @unplanned
+  claim @board.roster.branches.size <= @plan.targets.size + @plan.last_resorts.size + @unplanned
   claim if @plan.max_unplanned is some(limit) { @unplanned <= limit }
   claim every method { identical(@plan, old @plan) }
+
+  // The reason for falling back stays fixed.
+  claim every method {
+    old @fallback.reason is none or @fallback.reason == old @fallback.reason
+  }
 
   // Nothing that's in a history is ever changed or lost.
   claim every method { keeps_histories(old @board, @board) }
@@ -100,9 +125,10 @@ pub unique type Call {
 // Nobody is invited until the first `advance`.
 pub fn Call.new(take plan: Plan) -> Call {
   claim result.has_returned([]) and result.answer() is none and identical(result.plan, old plan)
+  claim result.fallback_reason() is none
   claim result.board.now == 0s and identical(result.redirects, Redirects.new())
   claim every destination: Text {
-    is_planned = (old plan).targets.any(target => target.destination == destination)
+    is_planned = is_target(old plan, destination) or is_last_resort(old plan, destination)
     result.board.status(destination) == if is_planned { :waiting } else { none }
   }
 
@@ -110,7 +136,17 @@ pub fn Call.new(take plan: Plan) -> Call {
   var board = Switchboard.new()
   for target in soonest_first { board.add(target.destination, target.ring_for) }
   fallback = Fallback.new(plan.last_resorts, board)
-  for resort in plan.last_resorts { board.add(resort.destination, resort.ring_for) }
+  for at, resort in plan.last_resorts {
+    invariant board.roster.branches.size <= plan.targets.size + at
+    invariant every destination: Text {
+      is_listed = plan.last_resorts[..at].any(earlier => earlier.destination == destination)
+      board.status(destination)
+        == if is_listed or is_target(plan, destination) { :waiting } else { none }
+    }
+
+    board.add(resort.destination, resort.ring_for)
+  }
+
   Call { plan, board, schedule: Schedule.new(soonest_first), fallback }
 }
 
@@ -118,8 +154,9 @@ pub fn Call.new(take plan: Plan) -> Call {
 pub fn Call.advance(edit self, now: Duration) -> List<Action> {
   claim @has_returned(old @board.taken + result) and @board.now == max(now, old @board.now)
   claim cancels_exactly(old @board, @board, result) and identical(@redirects, old @redirects)
-  claim if now >= @plan.give_up_after {
-    @answer() is not none and cancels_all(old @board, result, :timed_out, apart_from: none)
+  claim if now >= @plan.give_up_after { @answer() is not none }
+  claim if now >= (old self).cutoff() {
+    cancels_all(old @board, result, :timed_out, apart_from: none)
   }
 
   claim if (old self).answer() is not none { invites_nobody(old @board, @board) }
@@ -128,8 +165,8 @@ pub fn Call.advance(edit self, now: Duration) -> List<Action> {
   // The caller waits for just as long as somebody is ringing, or a stage can still invite somebody.
   claim (@answer() is none) == @is_worth_waiting()
 
-  // Before the deadline, a branch only ends if its own time is up, or its stage can never start.
-  claim if max(now, old @board.now) < @deadline() {
+  // Before the cutoff, a branch only ends if its own time is up, or no stage can ever invite it.
+  claim if max(now, old @board.now) < (old self).cutoff() {
     @ends_no_live_branch(old @board, apart_from: none)
   }
 
@@ -138,6 +175,10 @@ pub fn Call.advance(edit self, now: Duration) -> List<Action> {
   claim if (old self).answer() is none and @answer() is some(answer) {
     is_most_useful(answer, @board)
   }
+
+  // A last resort takes the call from nobody, and the caller isn't refused while one could take it.
+  claim @falls_back_in_turn(old self) and @falls_back_for_the_right_reason(old self)
+  claim if (old self).answer() is none and @answer() is some(answer) { @may_give_up(answer) }
 
   // Following `next_due()` gets somewhere.
   claim if (old self).next_due() is some(due) and now >= due {
@@ -193,8 +234,8 @@ pub fn Call.report(edit self, now: Duration, from: Str, report: Report) -> List<
     cancels_all(old @board, result, :refused_elsewhere, apart_from: from)
   }
 
-  // So does any other report, once the deadline has come.
-  claim if succeeds and now >= @deadline() and is_ordinary {
+  // So does any other report, once the cutoff has come.
+  claim if succeeds and now >= (old self).cutoff() and is_ordinary {
     cancels_all(
       old @board,
       result,
@@ -216,8 +257,8 @@ pub fn Call.report(edit self, now: Duration, from: Str, report: Report) -> List<
     }
   }
 
-  // Before the deadline they end no other, whatever else is due, and progress ends none at all.
-  claim if max(now, old @board.now) < @deadline() {
+  // Before the cutoff they end no other, whatever else is due, and progress ends none at all.
+  claim if max(now, old @board.now) < (old self).cutoff() {
     match report {
       :refused(_) | :redirected(_) => @ends_no_live_branch(old @board, apart_from: from)
       :progress(_) => @ends_no_live_branch(old @board, apart_from: none)
@@ -228,8 +269,8 @@ pub fn Call.report(edit self, now: Duration, from: Str, report: Report) -> List<
   // A redirect that comes in time is followed and remembered, and no other report counts as one.
   claim if report is :redirected(targets)
       and (old @board).status(from) == :ringing
-      and max(now, old @board.now) < @deadline() {
-    @has_followed(from, targets, old @redirects) and @remembers(from, targets, old @redirects)
+      and max(now, old @board.now) < (old self).cutoff() {
+    @has_followed(from, targets, old self) and @remembers(from, targets, old self)
   } else {
     identical(@redirects, old @redirects)
   }
@@ -250,8 +291,12 @@ pub fn Call.report(edit self, now: Duration, from: Str, report: Report) -> List<
     is_most_useful(answer, @board)
   }
 
+  // A last resort takes the call from nobody, and the caller isn't refused while one could take it.
+  claim @falls_back_in_turn(old self) and @falls_back_for_the_right_reason(old self)
+  claim if is_ordinary and earlier is none and @answer() is some(answer) { @may_give_up(answer) }
+
   // Unless something else has come due, an ordinary refusal ends no branch but its own, and those
-  // that the deadline rules out.
+  // that no stage can ever invite.
   claim if report is :refused(_)
       and (old self).next_due() is some(due)
       and max(now, old @board.now) < due {
@@ -296,7 +341,7 @@ pub fn Call.abandon(edit self, now: Duration) -> List<Action> {
 // Returns when to call `advance` next, or none once the caller has an answer. A report can move it.
 pub fn Call.next_due(self) -> Duration? {
   claim (result is none) == (@answer() is not none)
-  claim if @is_settled() and result is some(due) { due <= @deadline() }
+  claim if @is_settled() and result is some(due) { due <= @cutoff() }
 
   if @board.answer is not none { return none }
   if @is_exhausted() { return @board.now }
@@ -311,7 +356,13 @@ pub fn Call.next_due(self) -> Duration? {
 pub fn Call.answer(self) -> Answer? { @board.answer }
 
 // Returns why the search failed, once a last resort has been invited.
-pub fn Call.fallback_reason(self) -> Reason? { @fallback.reason }
+pub fn Call.fallback_reason(self) -> Reason? {
+  claim (result is not none) == any destination: Text {
+    is_last_resort(@plan, destination) and @board.was_invited(destination)
+  }
+
+  @fallback.reason
+}
 
 // Returns a copy of every branch, with its history.
 pub fn Call.branches(self) -> List<Branch> { @board.roster.branches.values() }
@@ -323,15 +374,15 @@ pub fn Call.branch(self, destination: Str) -> read Branch? {
 fn Call.redirect(edit self, from: Str, targets: [Text]) {
   claim only_invites(old @board, @board, apart_from: from)
   claim adds_only(old @board, @board, targets)
-  claim if @is_out_of_time() { moves(old @board, @board, from, to: @board.status(from)) }
+  claim if @is_cut_off() { moves(old @board, @board, from, to: @board.status(from)) }
   claim if (old @board).status(from) != :ringing { identical(self, old self) }
   claim cancels_exactly(old @board, @board, @board.outbox)
   claim if (old @board).status(from) == :ringing {
     @board.status(from) is some(:redirected | :refused(_))
   }
 
-  claim if (old @board).status(from) == :ringing and not @is_out_of_time() {
-    @has_followed(from, targets, old @redirects) and @remembers(from, targets, old @redirects)
+  claim if (old @board).status(from) == :ringing and not @is_cut_off() {
+    @has_followed(from, targets, old self) and @remembers(from, targets, old self)
   } else {
     identical(@redirects, old @redirects)
   }
@@ -358,13 +409,13 @@ fn Call.redirect(edit self, from: Str, targets: [Text]) {
     invariant every i in 0..at {
       match forwards[i] {
         :looped => loops.has(targets[i])
-        :held => not loops.has(targets[i]) and @fallback.has(targets[i])
+        :held => not loops.has(targets[i]) and @holds(targets[i])
         :over_limit => not loops.has(targets[i]) and @has_no_room_for(targets[i])
         :invited | :already_invited => not loops.has(targets[i]) and @board.was_invited(targets[i])
       }
     }
 
-    invariant @board.status(from) == :ringing and not @is_out_of_time()
+    invariant @board.status(from) == :ringing and not @is_cut_off()
     invariant only_invites(old @board, @board, apart_from: none)
 
     forward = if loops.has(target) { Forward.looped } else { @forward(from, target) }
@@ -380,13 +431,15 @@ fn Call.redirect(edit self, from: Str, targets: [Text]) {
   prove every i, target in targets {
     is_loop = (old @redirects).leads(target, from)
     (forwards[i] is :looped) == is_loop
+      and (forwards[i] is :held) == ((old self).holds(target) and not is_loop)
       and (forwards[i] is :invited | :already_invited)
         == (@board.was_invited(target) and not is_loop)
   }
 
   prove forwards.has(:looped) == any_loops(targets, from, old @redirects)
+  prove forwards.has(:held) == any_is_held(targets, from, old self)
   prove (forwards.has(:invited) or forwards.has(:already_invited))
-    == any_goes_on(targets, from, old @redirects, @board)
+    == any_goes_on(targets, from, old self, @board)
   prove targets.is_empty() or forwards.has(forwards[0])
   match dead_end(forwards) {
     some(reason) => @board.refuse(from, Refusal { reason })
@@ -412,7 +465,7 @@ fn Call.forward(edit self, from: Str, target: Str) -> Forward {
   claim @board.status(from) == :ringing
   claim match result {
     :looped => false
-    :held => @fallback.has(target)
+    :held => @holds(target)
     :over_limit => @has_no_room_for(target)
     :invited | :already_invited => @board.was_invited(target)
   }
@@ -438,21 +491,22 @@ fn Call.forward(edit self, from: Str, target: Str) -> Forward {
 }
 
 fn Call.catch_up(edit self) {
-  claim if @is_out_of_time() {
-    @board.answer is not none
-      and cancels_all(old @board, @board.outbox, :timed_out, apart_from: none)
+  claim @board.answer is not none or not @is_cut_off()
+  claim if (old self).is_cut_off() {
+    cancels_all(old @board, @board.outbox, :timed_out, apart_from: none)
   }
 
   claim keeps_ended(old @board, @board)
   claim cancels_exactly(old @board, @board, @board.outbox)
   claim if old @board.answer is none and @board.answer is some(answer) {
-    is_most_useful(answer, @board)
+    is_most_useful(answer, @board) and @may_give_up(answer)
   }
 
+  claim @falls_back_in_turn(old self) and @falls_back_for_the_right_reason(old self)
   claim adds_no_branch(old @board, @board)
   claim (@board.answer is none) == @is_worth_waiting()
-  claim if not @is_out_of_time() { @ends_no_live_branch(old @board, apart_from: none) }
-  claim if not @is_out_of_time() and not (old @schedule).has_timeout_by(@board.now) {
+  claim if not (old self).is_cut_off() { @ends_no_live_branch(old @board, apart_from: none) }
+  claim if not (old self).is_cut_off() and not (old @schedule).has_timeout_by(@board.now) {
     only_invites(old @board, @board, apart_from: none) or every destination: Text {
       @board.status(destination) == (old @board).status(destination) or @was_ruled_out(destination)
     }
@@ -471,6 +525,18 @@ fn Call.catch_up(edit self) {
 
 // Invites the next last resort that covers the reason, and returns whether there was one in time.
 fn Call.fall_back(edit self) -> Bool {
+  proved require @board.answer is none and (@is_cut_off() or not @is_worth_waiting())
+  claim @board.answer is none and cancels_exactly(old @board, @board, @board.outbox)
+  claim @falls_back_in_turn(old self) and @falls_back_for_the_right_reason(old self)
+  claim if result {
+    @has_fallen_back()
+      and not @is_out_of_time()
+      and @timers_left() < (old self).timers_left()
+      and makes_way(old @board, @board)
+  } else {
+    identical(self, old self) and @may_give_up(@best_refusal())
+  }
+
   if @is_out_of_time() or not @fallback.has_any_left() { return false }
   reason = @fallback.reason else reason_for(@best_refusal())
   destination = @fallback.take_next(reason) else return false
@@ -508,6 +574,8 @@ fn Call.is_out_of_time(self) -> Bool { @board.now >= @plan.give_up_after }
 
 // When whoever is ringing has to stop. That's the deadline, unless the search has to end sooner.
 fn Call.cutoff(self) -> Duration {
+  claim result == if @has_fallen_back() { @deadline() } else { search_deadline(@plan) }
+
   if @fallback.is_pending() and @plan.fall_back_after is some(at) and at < @plan.give_up_after {
     return at
   }
@@ -522,7 +590,7 @@ fn Call.is_exhausted(self) -> Bool {
   claim if result { not @is_worth_waiting() }
   claim if not result and @schedule.is_next_waiting(@board) { @is_worth_waiting() }
 
-  if @board.roster.ringing > 0 { return false }
+  if @board.is_ringing() { return false }
   at = @schedule.next_start() else return true
   at >= @cutoff() and not @should_bring_forward()
 }
@@ -530,7 +598,7 @@ fn Call.is_exhausted(self) -> Bool {
 fn Call.should_bring_forward(self) -> Bool { @board.has_fallen_silent() and not @plan.keep_delays }
 
 fn Call.run_schedule(edit self) {
-  proved require @board.answer is none and not @is_out_of_time()
+  proved require @board.answer is none and not @is_cut_off()
   claim keeps_ended(old @board, @board)
   claim cancels_exactly(old @board, @board, @board.outbox)
   claim adds_no_branch(old @board, @board)
@@ -543,6 +611,7 @@ fn Call.run_schedule(edit self) {
     @schedule.timers_left() < (old @schedule).timers_left()
   }
 
+  claim @schedule.timers_left() <= (old @schedule).timers_left()
   claim if not (old self).is_worth_waiting() { moves_nobody(old @board, @board) }
   claim @schedule.is_next_waiting(@board)
 
@@ -561,7 +630,7 @@ fn Call.run_schedule(edit self) {
 
   // Whoever was waiting is still in the schedule, or is about to be invited.
   prove every target in @plan.targets {
-    if (old @board).status(target.destination) == :waiting {
+    if (old @board).status(target.destination) == :waiting and not @has_fallen_back() {
       @schedule.has_upcoming(target) or started.has(target.destination)
     }
   }
@@ -580,7 +649,7 @@ fn Call.run_schedule(edit self) {
     invite(edit @board, edit @schedule, destination)
   }
 
-  prove @schedule.follows(@plan.targets, @board)
+  prove @has_fallen_back() or @schedule.follows(@plan.targets, @board)
   @schedule.drop_stale(@board)
 }
 
@@ -612,29 +681,93 @@ pub spec fn Call.has_returned(self, actions: [Action]) -> Bool {
 // Whether the call has no actions left to hand over, and no answer that's overdue. It's like this
 // whenever its user has it, since each method claims `has_returned`.
 pub spec fn Call.is_settled(self) -> Bool {
-  @board.outbox.is_empty() and (@board.answer is not none or @board.now < @deadline())
+  is_in_time = @board.now < @deadline() and @board.now <= @cutoff()
+  @board.outbox.is_empty() and (@board.answer is not none or is_in_time)
 }
 
 // The most times that the call can still come due, counting its deadline.
 pub spec fn Call.timers_left(self) -> Int {
-  if @board.answer is none { @schedule.timers_left() + 1 } else { 0 }
+  if @board.answer is none { @schedule.timers_left() + @fallback.timers_left() + 1 } else { 0 }
 }
 
 pub spec fn Call.deadline(self) -> Duration { @plan.give_up_after }
 
-// Whether somebody is ringing, or a stage can still invite somebody before the deadline.
+// Whether somebody is ringing, or a stage can still invite somebody before the cutoff.
 spec fn Call.is_worth_waiting(self) -> Bool {
   any destination: Text {
-    @board.is_open(destination) and not @is_too_late(destination)
+    @board.is_open(destination) and not @has_no_stage(destination)
   }
 }
 
-// Whether the plan only has a destination at or after the deadline, and nothing has brought it
-// forward or will, short of a redirect.
-spec fn Call.is_too_late(self, destination: Str) -> Bool {
-  not @board.was_invited(destination) and not @may_move_stages() and every target in @plan.targets {
-    if target.destination == destination { target.delay >= @deadline() }
+spec fn Call.has_fallen_back(self) -> Bool { @fallback.reason is not none }
+
+// Whether no stage can ever invite a destination. None can invite a last resort, or start once the
+// call has fallen back. Until then, one is too late if it's due at or after the cutoff, and nothing
+// has brought it forward or will.
+spec fn Call.has_no_stage(self, destination: Str) -> Bool {
+  if @board.was_invited(destination) { return false }
+  if @fallback.has(destination) or @has_fallen_back() { return true }
+  not @may_move_stages() and every target in @plan.targets {
+    if target.destination == destination { target.delay >= @cutoff() }
   }
+}
+
+// Whether a last resort that has just been invited is in time and covers the reason, nobody else is
+// ringing, and no stage could still have started.
+spec fn Call.falls_back_in_turn(self, before: Call) -> Bool {
+  every resort: Text {
+    if before.holds(resort) and @board.was_invited(resort) {
+      @board.now < @deadline()
+        and @fallback.reason is some(reason)
+        and @fallback.covers(resort, reason)
+        and every other: Text {
+          if other != resort and @board.is_open(other) {
+            @board.status(other) == :waiting
+              and (before.has_no_stage(other) or @board.now >= before.cutoff())
+          }
+        }
+    }
+  }
+}
+
+// Whether a reason that has just been fixed is that of the search's most useful refusal, or is
+// `unavailable` because the search invited nobody.
+spec fn Call.falls_back_for_the_right_reason(self, before: Call) -> Bool {
+  if before.has_fallen_back() { return true }
+  reason = @fallback.reason else return true
+  is_offered = any by: Text {
+    any refusal: Refusal {
+      not @fallback.has(by) and offers(@board.status(by), refusal) and refusal.reason == reason
+    }
+  }
+
+  invited_nobody = every other: Text { @fallback.has(other) or not @board.was_invited(other) }
+  (is_offered or (invited_nobody and reason == :unavailable)) and every other: Text {
+    every refusal: Refusal {
+      if not @fallback.has(other) and offers(@board.status(other), refusal) {
+        reason.rank <= refusal.reason.rank
+      }
+    }
+  }
+}
+
+// Whether the deadline has come, or every last resort that covers the reason has been invited. If
+// the call never fell back, its answer is the search's, and so gives the reason.
+spec fn Call.may_give_up(self, answer: Answer) -> Bool {
+  reason: Reason = match (@fallback.reason, answer) {
+    (some(fixed), _) => fixed
+    (none, :refused(_, refusal)) => refusal.reason
+    (none, _) => :unavailable
+  }
+
+  @board.now >= @deadline() or every resort: Text {
+    if @fallback.covers(resort, reason) { @board.was_invited(resort) }
+  }
+}
+
+// Whether a destination is a last resort that hasn't been invited.
+spec fn Call.holds(self, destination: Str) -> Bool {
+  @fallback.has(destination) and not @board.was_invited(destination)
 }
 
 // The first stage's delay is always kept, and the others' are if the plan says so.
@@ -643,11 +776,11 @@ spec fn Call.may_move_stages(self) -> Bool {
 }
 
 spec fn Call.was_ruled_out(self, destination: Str) -> Bool {
-  @board.status(destination) == :skipped and @is_too_late(destination)
+  @board.status(destination) == :skipped and @has_no_stage(destination)
 }
 
 // Whether every open branch stays open, apart from one at most, those that are canceled because
-// their own time to ring is up, and those that are skipped because their stage could never start.
+// their own time to ring is up, and those that are skipped because no stage could invite them.
 spec fn Call.ends_no_live_branch(self, before: Switchboard, apart_from: Str?) -> Bool {
   every destination: Text {
     if before.is_open(destination)
@@ -659,24 +792,37 @@ spec fn Call.ends_no_live_branch(self, before: Switchboard, apart_from: Str?) ->
 }
 
 // Whether each target of a redirect has been invited, unless it leads back to the sender by the
-// `earlier` redirects or is over the limit, and the sender's status says if none of them goes on.
-spec fn Call.has_followed(self, from: Str, targets: [Text], earlier: Redirects) -> Bool {
-  status: Status = if any_goes_on(targets, from, earlier, @board) {
+// earlier redirects, is held or is over the limit, and the sender's status says if none goes on.
+spec fn Call.has_followed(self, from: Str, targets: [Text], before: Call) -> Bool {
+  status: Status = if any_goes_on(targets, from, before, @board) {
     :redirected
-  } else if any_loops(targets, from, earlier) {
+  } else if any_is_held(targets, from, before) {
+    :refused(Refusal { reason: :no_answer })
+  } else if any_loops(targets, from, before.redirects) {
     :refused(Refusal { reason: :forwarding_loop })
   } else {
     :refused(Refusal { reason: if targets.is_empty() { :not_found } else { :forwarding_limit } })
   }
 
   @board.status(from) == status and every target in targets {
-    @board.was_invited(target) or earlier.leads(target, from) or @has_no_room_for(target)
+    @board.was_invited(target)
+      or before.redirects.leads(target, from)
+      or before.holds(target)
+      or @has_no_room_for(target)
   }
 }
 
-spec fn any_goes_on(targets: [Text], from: Str, earlier: Redirects, board: Switchboard) -> Bool {
+spec fn any_goes_on(targets: [Text], from: Str, before: Call, board: Switchboard) -> Bool {
   any target in targets {
-    board.was_invited(target) and not earlier.leads(target, from)
+    board.was_invited(target)
+      and not before.holds(target)
+      and not before.redirects.leads(target, from)
+  }
+}
+
+spec fn any_is_held(targets: [Text], from: Str, before: Call) -> Bool {
+  any target in targets {
+    before.holds(target) and not before.redirects.leads(target, from)
   }
 }
 
@@ -684,14 +830,16 @@ spec fn any_loops(targets: [Text], from: Str, earlier: Redirects) -> Bool {
   any target in targets { earlier.leads(target, from) }
 }
 
-// Whether the call knows of the `earlier` redirects and this one, apart from what was over the
-// limit.
-spec fn Call.remembers(self, from: Str, targets: [Text], earlier: Redirects) -> Bool {
+// Whether the call knows of the earlier redirects and this one, apart from what was held or over
+// the limit.
+spec fn Call.remembers(self, from: Str, targets: [Text], before: Call) -> Bool {
+  earlier = before.redirects
   every sender: Text {
     every target: Text {
       is_new = sender == from
         and targets.has(target)
-        and (@board.was_invited(target) or earlier.leads(target, from))
+        and ((@board.was_invited(target) and not before.holds(target))
+          or earlier.leads(target, from))
       @redirects.has(sender, target) == (is_new or earlier.has(sender, target))
     }
   }

@@ -107,6 +107,14 @@ pub fn Switchboard.has_fallen_silent(self) -> Bool {
   @roster.ringing == 0 and @roster.waiting < @roster.branches.size
 }
 
+pub fn Switchboard.is_ringing(self) -> Bool {
+  claim result == any destination: Text { @status(destination) == :ringing }
+
+  spec first = @roster.branches.values().first_where(branch => branch.status is :ringing)
+  prove if first is some(branch) { @status(branch.destination) == :ringing }
+  @roster.ringing > 0
+}
+
 // Reports may be stamped by several tasks and arrive out of order, so time never moves back.
 pub fn Switchboard.set_time(edit self, now: Duration) { @now = max(@now, now) }
 
@@ -120,6 +128,7 @@ pub fn Switchboard.take_actions(edit self) -> List<Action> {
 pub fn Switchboard.add(edit self, destination: Str, ring_for: TimeLimit?) {
   require @answer is none
   claim moves(old self, self, destination, to: (old self).status(destination) else :waiting)
+  claim @roster.branches.size <= old @roster.branches.size + 1
 
   @roster.add(destination, ring_for)
 }
@@ -182,8 +191,27 @@ pub fn Switchboard.cancel(edit self, destination: Str, cause: CancelCause) {
 
 // Withdraws every invitation that's still ringing. It only visits the branches if there is one.
 pub fn Switchboard.cancel_all(edit self, cause: CancelCause) {
-  if @roster.ringing == 0 { return }
-  for destination in @roster.branches.keys() { @cancel(destination, cause) }
+  claim cancels_exactly(old self, self, @outbox)
+  claim every other: Text {
+    was = (old self).status(other)
+    @status(other) == if was == :ringing { :canceled(cause) } else { was }
+  }
+
+  if not @is_ringing() { return }
+  destinations = @roster.branches.keys()
+  for at, destination in destinations {
+    invariant every other: Text {
+      was = (old self).status(other)
+      @status(other) == was or (was == :ringing and @status(other) == :canceled(cause))
+    }
+
+    invariant cancels_exactly(old self, self, @outbox) and keeps_histories(old self, self)
+    invariant every other: Text {
+      if @status(other) == :ringing { destinations[at..].has(other) }
+    }
+
+    @cancel(destination, cause)
+  }
 }
 
 fn Switchboard.skip(edit self, destination: Str) {
