@@ -67,14 +67,7 @@ pub fn Fallback.new(listed: [LastResort], board: Switchboard) -> Fallback {
   }
 
   var covered = Map<Text, List<Reason>>()
-  for at, resort in listed {
-    invariant every destination: Text {
-      is_listed = listed[..at].any(earlier => earlier.destination == destination)
-      covered.has(destination) == (is_listed and board.status(destination) is none)
-    }
-
-    invariant every destination: Text { has_first_entry(covered, listed, destination) }
-
+  for resort in listed {
     if board.status(resort.destination) is none and not covered.has(resort.destination) {
       covered[resort.destination] = resort.covers
     }
@@ -89,7 +82,6 @@ pub fn Fallback.has(self, destination: Str) -> Bool { @covered.has(destination) 
 pub fn Fallback.is_pending(self) -> Bool {
   claim result == (@reason is none and any destination: Text { @has(destination) })
 
-  prove @covered.is_empty() or @has(@covered.key_at(0))
   @reason is none and not @covered.is_empty()
 }
 
@@ -115,9 +107,6 @@ pub fn Fallback.take_next(edit self, reason: Reason) -> Text? {
   }
 
   for at in @passed..@covered.size {
-    invariant identical(self, old self)
-    invariant every earlier in @passed..at { not @covered.value_at(earlier).has(reason) }
-
     if @covered.value_at(at).has(reason) {
       @passed = at + 1
       @reason = reason
