@@ -1,9 +1,12 @@
 # Notes
 
+## Open question
+Should `ring` be able to invite a last resort that's waiting? Its ticket says that it invites a destination at once, and doesn't mention rule 13, which keeps voicemail from taking calls from people. For now the request leaves no trace, and the last resort waits for its turn.
+
 ## Rules that must always hold
 1. The caller gets exactly one final answer.
 2. Every acceptance but the winner's is hung up, and the winner's never is.
-3. No destination is invited twice, whatever the plan and the redirects say, and none that they don't name.
+3. No destination is invited twice, whatever the plan, the redirects and the requests to `ring` say, and none that they don't name.
 4. A refusal on behalf of everyone stops all further branches.
 5. An ordinary refusal never ends another branch that's ringing or could yet be invited. If none of those that are left can be, the call ends by rule 8.
 6. Once the caller has an answer, nobody is left ringing and nobody else is invited.
@@ -15,6 +18,7 @@
 12. Redirects never add more destinations than `max_unplanned`.
 13. A last resort is invited only when nobody else is ringing and no stage can still start, and never by a redirect.
 14. Before the deadline, the caller never gets an ordinary refusal, or `nobody_invited`, while an untried last resort covers the reason.
+15. Ringing one more destination never cancels anyone whom advancing to that time wouldn't have.
 
 ## Other rules
 The owner has settled these, which SPEC.md leaves open.
@@ -32,12 +36,12 @@ The owner has settled these, which SPEC.md leaves open.
 These are the finer points.
 
 - If a plan lists a destination twice, the entry with the shortest delay is used, and the first of those on a tie.
-- Branches are in order of delay, and then as the plan lists them. The last resorts come next, and those that redirects added come last. A tie between refusals goes to the earlier branch.
-- The first stage's delay is always kept.
+- Branches are in order of delay, and then as the plan lists them. The last resorts come next, and those that redirects or `ring` added come last, in the order that they were added. A tie between refusals goes to the earlier branch.
+- The first stage only moves up if `ring` has invited somebody before it.
 - Nobody is invited at the deadline itself, so a stage that's due just then can't start. Nor can one that's due at `fall_back_after`.
 - While the call goes on, a destination whose stage is too late to start is still `waiting`, and a redirect can invite it. Once only such destinations are left, the search ends at once, and so does the call unless it falls back. They're skipped when the call ends, and a later acceptance is hung up.
-- A plan that has no targets, or whose first stage is at or after the deadline or `fall_back_after`, is due at 0s, with or without `keep_delays`. The first `advance` falls back for `unavailable`, or else answers `nobody_invited`. That's also the answer if the deadline comes before anyone is invited.
-- A report is handled before any timer that's overdue, so an acceptance wins even past the deadline, if the caller hasn't been answered yet.
+- A plan that has no targets, or whose first stage is at or after the deadline or `fall_back_after`, is due at 0s, with or without `keep_delays`. Unless `ring` invites somebody before it, the first `advance` falls back for `unavailable`, or else answers `nobody_invited`. That's also the answer if the deadline comes before anyone is invited.
+- A report or a request to `ring` is handled before any timer that's overdue. So an acceptance wins even past the deadline, if the caller hasn't been answered yet.
 - A time that's earlier than one already given counts as that later time.
 - `ring_for` runs from when the invitation is issued. Progress doesn't extend it, and only goes into the history.
 - An ordinary refusal or a redirect counts only while its branch is ringing. An acceptance counts from any destination that was invited, even if its branch has ended. Every report from one goes into its history.
@@ -57,3 +61,10 @@ These are the finer points of last resorts.
 - A redirect to a last resort that's waiting is held, even if that one doesn't cover the reason, and doesn't count toward loops. One to a last resort that has been invited is like any other.
 - Once the call has fallen back, no stage starts, and every redirect is followed until the deadline. It can invite a target whose stage never started.
 - Last resorts are `waiting` from the start, are skipped if the call ends without them, and don't count toward `max_unplanned`.
+
+These are the finer points of `ring`.
+
+- A request leaves no trace, and the call only advances, if the destination has been invited before (rule 3), if the caller has an answer (rule 6), or if it's for a last resort (rule 13).
+- That goes for a last resort even before the first `advance` of a plan that has no stage in time. The call then falls back at once, by the plan's order and `covers`.
+- A forward that was `over_limit` doesn't count toward loops, even if its destination is later rung on request.
+- Once the call has fallen back, a target whose stage never started can still be rung, and keeps the plan's `ring_for`. The next last resort waits for whoever was rung.
