@@ -34,6 +34,8 @@ pub type Event =
   | forwarded_from(Text)
   // So does this, with the reason why the call fell back.
   | last_resort(Reason)
+  // And so does this, if `ring` asked for the invitation.
+  | rung_on_request
   | invited
   | skipped
   // Every report is kept, even one that changed nothing.
@@ -67,6 +69,7 @@ Event is Shown {
     match self {
       :forwarded_from(sender) => "forwarded from {sender}"
       :last_resort(reason) => "last resort ({reason.name})"
+      :rung_on_request => "rung on request"
       :invited => "invited"
       :skipped => "skipped"
       :reported(report) => "{report}"

@@ -122,7 +122,7 @@ pub unique type Call {
   // Nothing that's in a history is ever changed or lost.
   claim every method { keeps_histories(old @board, @board) }
 
-// Nobody is invited until the first `advance`.
+// Nobody is invited until the first `advance` or `ring`.
 pub fn Call.new(take plan: Plan) -> Call {
   claim result.has_returned([]) and result.answer() is none and identical(result.plan, old plan)
   claim result.fallback_reason() is none
@@ -326,6 +326,21 @@ pub fn Call.report(edit self, now: Duration, from: Str, report: Report) -> List<
   @board.take_actions()
 }
 
+// Invites one more destination, and then does whatever has come due by `now`. A target keeps the
+// plan's `ring_for`. The call only advances if the request comes too late, or the destination has
+// been invited before or is a last resort.
+pub fn Call.ring(
+  edit self,
+  now: Duration,
+  destination: Str,
+  ring_for: TimeLimit? = none,
+) -> List<Action> {
+  @board.set_time(now)
+  @invite_on_request(destination, ring_for)
+  @catch_up()
+  @board.take_actions()
+}
+
 // Ends the call because the caller has left. It does nothing if there's a final answer already.
 pub fn Call.abandon(edit self, now: Duration) -> List<Action> {
   claim @has_returned(old @board.taken + result) and @board.now == max(now, old @board.now)
@@ -338,7 +353,8 @@ pub fn Call.abandon(edit self, now: Duration) -> List<Action> {
   @board.take_actions()
 }
 
-// Returns when to call `advance` next, or none once the caller has an answer. A report can move it.
+// Returns when to call `advance` next, or none once the caller has an answer. A report can move it,
+// and so can `ring`.
 pub fn Call.next_due(self) -> Duration? {
   claim (result is none) == (@answer() is not none)
   claim if @is_settled() and result is some(due) { due <= @cutoff() }
@@ -488,6 +504,14 @@ fn Call.forward(edit self, from: Str, target: Str) -> Forward {
   @board.record(target, :forwarded_from(from))
   invite(edit @board, edit @schedule, target)
   :invited
+}
+
+fn Call.invite_on_request(edit self, destination: Str, ring_for: TimeLimit?) {
+  if @board.answer is not none or @is_cut_off() { return }
+  if @board.was_invited(destination) or @fallback.has(destination) { return }
+  @board.add(destination, ring_for)
+  @board.record(destination, :rung_on_request)
+  invite(edit @board, edit @schedule, destination)
 }
 
 fn Call.catch_up(edit self) {
@@ -770,7 +794,7 @@ spec fn Call.holds(self, destination: Str) -> Bool {
   @fallback.has(destination) and not @board.was_invited(destination)
 }
 
-// The first stage's delay is always kept, and the others' are if the plan says so.
+// Delays are kept until somebody has been invited, and from then on if the plan says so.
 spec fn Call.may_move_stages(self) -> Bool {
   not @plan.keep_delays and any destination: Text { @board.was_invited(destination) }
 }
