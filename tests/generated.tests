@@ -16,7 +16,15 @@ test "so do random calls with last resorts" (seed: u32) {
   for _ in 0..20 { check_call(any_plan_with_last_resorts(edit rng), edit rng) }
 }
 
-fn check_call(plan: Plan, edit rng: Rng) {
+test "so do random calls that ring more destinations" (seed: u32) {
+  var rng = random.new(seed)
+  for _ in 0..10 {
+    check_call(any_plan(edit rng), edit rng, has_requests: true)
+    check_call(any_plan_with_last_resorts(edit rng), edit rng, has_requests: true)
+  }
+}
+
+fn check_call(plan: Plan, edit rng: Rng, has_requests: Bool = false) {
   var call = Call.new(plan), model = Model.new(plan)
   var sent = List<Action>(), acceptances = List<Acceptance>(), now = 0s
   for _ in 0..40 {
@@ -27,6 +35,12 @@ fn check_call(plan: Plan, edit rng: Rng) {
     if rng.below(100) == 0 {
       sent += call.abandon(now)
       model.abandon(now)
+    } else if has_requests and rng.below(5) == 0 {
+      ring_for = any_ring_for(edit rng)
+      actions = call.ring(now, from, ring_for)
+      check_cancels_no_more_than_advancing(actions, model, now)
+      sent += actions
+      model.ring(now, from, ring_for)
     } else if rng.below(4) == 0 {
       sent += call.advance(now)
       model.advance(now)
@@ -54,6 +68,11 @@ fn check_call(plan: Plan, edit rng: Rng) {
   expect sent == model.actions and call.branches() == model.branches()
   check_outcome(call, sent, acceptances)
   check_histories(call, sent)
+}
+
+fn check_cancels_no_more_than_advancing(actions: [Action], take model: Model, now: Duration) {
+  model.advance(now)
+  expect actions.all(action => action is not :cancel(_, _) or model.actions.has(action))
 }
 
 fn check_outcome(call: Call, sent: [Action], acceptances: [Acceptance]) {

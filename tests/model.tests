@@ -137,6 +137,19 @@ pub fn Model.report(edit self, now: Duration, from: Str, report: Report) {
   @advance(now)
 }
 
+pub fn Model.ring(edit self, now: Duration, name: Str, ring_for: ringing.TimeLimit?) {
+  @now = max(@now, now)
+  if @answer is none and @now < @plan.give_up_after and not @is_search_overdue() {
+    if @find(name) is none { @lines.push(Line { name, ring_for, phase: :waiting(@now) }) }
+    if @find(name)?.phase is some(:waiting(_) | :passed_over) {
+      @note(name, :rung_on_request)
+      @invite(name)
+    }
+  }
+
+  @advance(now)
+}
+
 pub fn Model.abandon(edit self, now: Duration) {
   @now = max(@now, now)
   @end(:abandoned, :abandoned)
@@ -180,13 +193,13 @@ fn Model.follow(edit self, from: Str, targets: [Text]) -> Reason? {
     @note(from, :forwarded_to(name, forward))
   }
 
-  counted = targets.filter(name => not @is_in_reserve(name))
+  counted = targets.filter(name => @actions.has(:invite(name)))
   for edit line in @lines {
     if line.name == from { line.sent_to = counted }
   }
 
   if onward.any(name => @actions.has(:invite(name))) { return none }
-  if counted.size < targets.size { return :no_answer }
+  if targets.any(name => @is_in_reserve(name)) { return :no_answer }
   if onward.size < targets.size { :forwarding_loop } else { :forwarding_limit }
 }
 
