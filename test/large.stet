@@ -13,6 +13,7 @@ fn main() {
   half_are_too_late()
   a_long_chain_loops()
   tasks.isolated(limits: limits, () => last_resorts_are_tried_in_turn())
+  tasks.isolated(limits: limits, () => everyone_is_rung_on_request())
 
   // A loop may be short, and a destination may lead to few others. Then a redirect should be quick,
   // however many others came before it.
@@ -36,6 +37,18 @@ fn everyone_refuses() {
 fn everyone_times_out_in_turn() {
   targets = List.filled_by(size, n => Target { destination: "{n}", delay: n * 2s, ring_for: 3s })
   var call = Call.new(Plan { targets, give_up_after: size * 3s }), actions = 0
+  while call.next_due() is some(due) { actions += call.advance(due).size }
+  if actions != 2 * size + 1 { panic("somebody wasn't invited and then canceled") }
+  check_answer(call, "0", :no_answer)
+}
+
+// Half of them time out in turn, and half ring until the deadline.
+fn everyone_is_rung_on_request() {
+  var call = Call.new(Plan { targets: [], give_up_after: size * 3s, max_unplanned: 0 }), actions = 0
+  for n in 0..size {
+    actions += call.ring(n * 2s, "{n}", ring_for: if n % 2 == 0 { 3s } else { none }).size
+  }
+
   while call.next_due() is some(due) { actions += call.advance(due).size }
   if actions != 2 * size + 1 { panic("somebody wasn't invited and then canceled") }
   check_answer(call, "0", :no_answer)
