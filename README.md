@@ -35,10 +35,11 @@ demo/main.stet has a whole loop to start from, and prints each branch's history.
 
 | Call | What it does |
 |-|-|
-| `Call.new(plan)` | Sets up a call. Nobody is invited until the first `advance`. |
+| `Call.new(plan)` | Sets up a call. Nobody is invited until the first `advance` or `ring`. |
 | `advance(now)` | Starts the stages and cancels the branches that have come due. |
-| `next_due()` | Says when to `advance` next, or none once the caller has an answer. Ask again after each report. |
+| `next_due()` | Says when to `advance` next, or none once the caller has an answer. Ask again after each report or `ring`. |
 | `report(now, from, report)` | Takes in a destination's report, and then advances. It fails with `NotInvited`, and changes nothing, if `from` wasn't invited. |
+| `ring(now, destination, ring_for)` | Invites one more destination, and then advances. `ring_for` is optional. |
 | `abandon(now)` | Ends the call because the caller has left. |
 | `answer()` | Returns the final answer, if there is one yet. |
 | `fallback_reason()` | Says why the search failed, once a last resort has been invited. |
@@ -61,7 +62,7 @@ demo/main.stet has a whole loop to start from, and prints each branch's history.
 ## How a call goes
 **Stages.** Targets with the same `delay` are invited together, and each rings for its `ring_for`, or else until the call ends. When everyone invited so far has stopped ringing, the next stage starts at once, and later ones move up by as much. Set the plan's `keep_delays` to make them wait. At `give_up_after`, everyone still ringing is canceled and the caller is answered.
 
-Without last resorts, the caller is answered sooner if nobody is ringing and no stage can start before that deadline, and whoever was waiting is skipped. Until then, a redirect can still invite them. The first stage never moves up, so a plan that begins at or after its deadline is answered by the first `advance`.
+Without last resorts, the caller is answered sooner if nobody is ringing and no stage can start before that deadline, and whoever was waiting is skipped. Until then, a redirect or `ring` can still invite them. Unless `ring` has invited somebody, the first stage doesn't move up, so a plan that begins at or after its deadline is answered by the first `advance`.
 
 **Redirects.** Their destinations are invited at once, apart from last resorts and those that have been invited before. A destination whose own redirects lead back to the sender is recorded as a loop.
 
@@ -102,7 +103,7 @@ fn send(actions: [Action]) {
 }
 ```
 
-**The search** is the targets and their redirects. It ends when nobody is ringing and no stage can still start, or at `fall_back_after`, which cuts it off as the deadline would. Set that if anyone may ring until the deadline, or there will be no time left for a last resort. It's ignored if there are none.
+**The search** is the targets, whoever you `ring` before the call falls back, and their redirects. It ends when nobody is ringing and no stage can still start, or at `fall_back_after`, which cuts it off as the deadline would. Set that if anyone may ring until the deadline, or there will be no time left for a last resort. It's ignored if there are none.
 
 **The reason** is that of the search's most useful refusal, or `unavailable` if it invited nobody, and it then stays fixed. A last resort is only tried if its `covers` has that reason. By default that's every reason but the two that the caller can mend.
 
@@ -110,8 +111,40 @@ fn send(actions: [Action]) {
 
 **A redirect never invites a last resort.** One that's waiting is recorded as `held`, and the sender ends as `no_answer` unless another of its destinations carries on. A last resort's own redirects are followed until the deadline, and can invite a target whose stage never started.
 
+## Ringing one more destination
+A sleeping phone may wake a few seconds into a call, and only then give you its address. `ring` invites it at once, though neither the plan nor a redirect has named it.
+
+```stet
+import local/ringing { Action, Call, Plan, Target }
+
+fn main() {
+  var call = Call.new(Plan {
+    targets: [Target { destination: "desk" }, Target { destination: "team", delay: 20s }],
+    give_up_after: 1m,
+  })
+
+  send(call.advance(0s))  // Invites the desk.
+  send(call.ring(3s, "mobile", ring_for: 10s))  // Invites the mobile. next_due() is now 13s.
+  send(call.ring(4s, "mobile"))  // Does nothing, since it has been invited.
+  send(call.report(5s, "mobile", :accepted("")))  // Cancels the desk, and answers the caller.
+}
+
+fn send(actions: [Action]) {
+  for action in actions { Console.print("{action}") }
+}
+```
+
+**It's a branch like any other,** with "rung on request" just before "invited" in its history. If it stops ringing and nobody else is, the next stage moves up as usual, even the first. A new destination goes at the end of the branches, and `max_unplanned` neither counts it nor stops it. A target can be rung ahead of its stage, and keeps its place and the plan's `ring_for`, whatever you pass.
+
+**The request comes first,** and then the call does whatever has come due by `now`. It works after the call has fallen back too, and the reason stays as it was.
+
+**Sometimes it leaves no trace,** and the call only advances:
+- It buys no extra time, so it's too late at or after the deadline, or `fall_back_after` if that applies and the search is still on.
+- Nobody is invited twice, or once the caller has an answer.
+- A last resort still waits for its turn.
+
 ## Speed
-A call with 100,000 branches or last resorts takes well under a second in all. The slow case is a redirect where many earlier ones lead to its sender, and many lead on from its target, as when one huge team forwards both to itself and to another. 1,000 of those take 0.04 s, and 10,000 take about five seconds.
+A call with 100,000 branches, last resorts or requests to `ring` takes well under a second in all. The slow case is a redirect where many earlier ones lead to its sender, and many lead on from its target, as when one huge team forwards both to itself and to another. 1,000 of those take 0.04 s, and 10,000 take about five seconds.
 
 ## What's proved
 These hold for any plan, and any reports from invited destinations, in any order and at any times. The claims are in proved.stet and ringing.stet, and on the type in switchboard.stet.
