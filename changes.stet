@@ -57,6 +57,15 @@ pub spec fn times_out(before: Switchboard, after: Switchboard, destination: Text
     and before.has_rung_out(destination, by: after.now)
 }
 
+// Whether everyone whose own time to ring is up is canceled.
+pub spec fn times_out_all_due(before: Switchboard, after: Switchboard) -> Bool {
+  every destination: Text {
+    if before.status(destination) == :ringing and before.has_rung_out(destination, by: after.now) {
+      after.status(destination) == :canceled(:timed_out)
+    }
+  }
+}
+
 // Whether every branch that had ended still has the status that it ended with.
 pub spec fn keeps_ended(before: Switchboard, after: Switchboard) -> Bool {
   every destination: Text {

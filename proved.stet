@@ -1,9 +1,13 @@
 // States the rules for a whole call, in terms of the actions that a user is handed. This file is
 // only here for its proofs.
 
-import ./ringing { Acceptance, Action, Call, Plan, Report }
+import ./ringing { Acceptance, Action, Call, CancelCause, Plan, Report, TimeLimit }
 
-pub type Input = advance(Duration) | report(Duration, Text, Report) | abandon(Duration)
+pub type Input =
+  | advance(Duration)
+  | report(Duration, Text, Report)
+  | ring(Duration, Text, TimeLimit?)
+  | abandon(Duration)
 
 // `accepted` has every acceptance that came from a destination that had been sent an invitation.
 pub data Transcript { sent: List<Action>, accepted: List<Acceptance>, waited_until: Duration }
@@ -40,6 +44,7 @@ pub fn whole_call(plan: Plan, inputs: [Input]) -> Transcript {
 
     match input {
       :advance(now) => sent += call.advance(now)
+      :ring(now, destination, ring_for) => sent += call.ring(now, destination, ring_for)
       :abandon(now) => sent += call.abandon(now)
       :report(now, from, report) => {
         if report is :accepted(session) and sent.has(:invite(from)) {
@@ -65,4 +70,26 @@ pub fn whole_call(plan: Plan, inputs: [Input]) -> Transcript {
   }
 
   Transcript { sent, accepted, waited_until }
+}
+
+pub data Choices { on_ring: List<Action>, on_advance: List<Action> }
+
+// Rings one more destination in a call, and only advances its twin to the same time.
+pub fn ring_or_advance(
+  edit call: Call,
+  edit twin: Call,
+  now: Duration,
+  destination: Str,
+  ring_for: TimeLimit?,
+) -> Choices {
+  // Both cancel the same destinations, for the same causes.
+  claim if identical(old call, old twin) {
+    every other: Text {
+      every cause: CancelCause {
+        result.on_ring.has(:cancel(other, cause)) == result.on_advance.has(:cancel(other, cause))
+      }
+    }
+  }
+
+  Choices { on_ring: call.ring(now, destination, ring_for), on_advance: twin.advance(now) }
 }

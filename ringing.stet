@@ -14,6 +14,7 @@ part proofs/ringing
 import ./changes {
   makes_way, adds_no_branch, adds_only, cancels_all, cancels_exactly, ends_no_branch,
   invites_nobody, keeps_ended, keeps_histories, moves, moves_nobody, only_invites, times_out,
+  times_out_all_due,
 }
 import ./choosing { best_refusal, is_most_useful, offers }
 import ./fallback { Fallback }
@@ -60,8 +61,11 @@ pub unique type Call {
   fallback: Fallback,
   redirects: Redirects = Redirects.new(),
   unplanned: Size = 0,
+  // The destinations that were rung on request.
+  requested: ProofOnly<List<Text>> = proof_only([]),
 }
   claim @schedule.agrees_with(@board)
+  claim @schedule.times_everyone(@board)
 
   // The schedule loses nobody who is waiting, and only moves stages up when the plan allows it.
   // Once the call has fallen back, no stage is left in it.
@@ -109,9 +113,11 @@ pub unique type Call {
   // Redirects never just go round in a circle, which would leave nothing to tell the caller.
   claim if @board.answer is none { all_lead_somewhere(@board, @redirects) }
 
-  // Whatever the destinations say, a call grows no further than its plan allows.
-  claim @board.roster.branches.size <= @plan.targets.size + @plan.last_resorts.size + @unplanned
+  // Whatever the destinations say, a call grows no further than its plan and its user allow.
+  claim @board.roster.branches.size
+    <= @plan.targets.size + @plan.last_resorts.size + @unplanned + @requested.size
   claim if @plan.max_unplanned is some(limit) { @unplanned <= limit }
+  claim every method except [ring, invite_on_request] { @requested == old @requested }
   claim every method { identical(@plan, old @plan) }
 
   // The reason for falling back stays fixed.
@@ -125,7 +131,7 @@ pub unique type Call {
 // Nobody is invited until the first `advance` or `ring`.
 pub fn Call.new(take plan: Plan) -> Call {
   claim result.has_returned([]) and result.answer() is none and identical(result.plan, old plan)
-  claim result.fallback_reason() is none
+  claim result.fallback_reason() is none and result.requested.is_empty()
   claim result.board.now == 0s and identical(result.redirects, Redirects.new())
   claim every destination: Text {
     is_planned = is_target(old plan, destination) or is_last_resort(old plan, destination)
@@ -179,6 +185,9 @@ pub fn Call.advance(edit self, now: Duration) -> List<Action> {
   // A last resort takes the call from nobody, and the caller isn't refused while one could take it.
   claim @falls_back_in_turn(old self) and @falls_back_for_the_right_reason(old self)
   claim if (old self).answer() is none and @answer() is some(answer) { @may_give_up(answer) }
+
+  // Everyone whose time is up is canceled, and nobody else.
+  claim @cancels_just_the_overdue(old self, result)
 
   // Following `next_due()` gets somewhere.
   claim if (old self).next_due() is some(due) and now >= due {
@@ -313,15 +322,7 @@ pub fn Call.report(edit self, now: Duration, from: Str, report: Report) -> List<
   if not @board.was_invited(from) { fail NotInvited { destination: from } }
 
   @board.set_time(now)
-  @board.record(from, :reported(report))
-  match report {
-    :progress(_) => {}
-    :accepted(session) => @board.accept(Acceptance { destination: from, session })
-    :redirected(targets) => @redirect(from, targets)
-    :refused(refusal) => @board.refuse(from, refusal)
-    :refused_for_everyone(refusal) => @board.refuse_for_everyone(from, refusal)
-  }
-
+  @take_in(from, report)
   @catch_up()
   @board.take_actions()
 }
@@ -335,9 +336,70 @@ pub fn Call.ring(
   destination: Str,
   ring_for: TimeLimit? = none,
 ) -> List<Action> {
+  spec is_in_time = max(now, old @board.now) < (old self).cutoff()
+  spec is_granted = is_in_time and (old self).may_ring(destination)
+
+  claim @has_returned(old @board.taken + result) and @board.now == max(now, old @board.now)
+  claim cancels_exactly(old @board, @board, result) and identical(@redirects, old @redirects)
+
+  // The destination is invited, unless it's too late or a rule forbids it.
+  claim if is_granted {
+    result.has(:invite(destination)) and @board.status(destination) == :ringing
+  } else {
+    adds_no_branch(old @board, @board)
+  }
+
+  // No stranger is rung, and the request uses up none of the room for redirects.
+  claim adds_only(old @board, @board, [destination]) and @unplanned == old @unplanned
+  claim @requested.size <= old @requested.size + 1
+  claim if (old self).answer() is not none { invites_nobody(old @board, @board) }
+
+  // It buys no extra time, and takes none from anybody.
+  claim @cancels_just_the_overdue(old self, result)
+  claim if now >= @plan.give_up_after { @answer() is not none }
+  claim if is_in_time {
+    @ends_no_live_branch(old @board, apart_from: none)
+  } else {
+    cancels_all(old @board, result, :timed_out, apart_from: none)
+  }
+
+  // The caller waits for just as long as somebody is ringing, or a stage can still invite somebody.
+  claim (@answer() is none) == @is_worth_waiting()
+
+  // No refusal is forgotten, and if this ends the call, the caller hears the most useful one.
+  claim keeps_ended(old @board, @board)
+  claim if (old self).answer() is none and @answer() is some(answer) {
+    is_most_useful(answer, @board)
+  }
+
+  // A last resort takes the call from nobody, and the caller isn't refused while one could take it.
+  claim @falls_back_in_turn(old self) and @falls_back_for_the_right_reason(old self)
+  claim if (old self).answer() is none and @answer() is some(answer) { @may_give_up(answer) }
+
   @board.set_time(now)
   @invite_on_request(destination, ring_for)
+  spec rung = self
+  prove if is_granted {
+    not @is_cut_off() and not @board.has_rung_out(destination, by: @board.now)
+  }
+
   @catch_up()
+
+  // No last resort's turn comes while the destination is ringing.
+  prove if is_granted {
+    @board.is_open(destination) and @board.was_invited(destination)
+  }
+
+  prove every resort: Text {
+    if is_granted and rung.holds(resort) { @holds(resort) }
+  }
+
+  prove every resort: Text { rung.holds(resort) == (old self).holds(resort) }
+  prove @falls_back_in_turn(old self) by { cases is_granted }
+  prove @falls_back_for_the_right_reason(old self)
+  prove @cancels_just_the_overdue(old self, @board.outbox) by { cases is_granted }
+  proof invitation_is_in_outbox(old @board, @board, destination)
+  prove cancels_exactly(old @board, @board, @board.outbox)
   @board.take_actions()
 }
 
@@ -385,6 +447,67 @@ pub fn Call.branches(self) -> List<Branch> { @board.roster.branches.values() }
 
 pub fn Call.branch(self, destination: Str) -> read Branch? {
   @board.roster.branches.get(destination)
+}
+
+fn Call.take_in(edit self, from: Str, report: Report) {
+  spec is_ordinary = report is :progress(_) | :redirected(_) | :refused(_)
+  spec was_ringing = (old @board).status(from) == :ringing
+
+  proved require @board.was_invited(from)
+  claim cancels_exactly(old @board, @board, @board.outbox)
+  claim @board.history(from).get((old @board).history(from).size)
+    == Entry { at: @board.now, event: :reported(report) }
+  claim if is_ordinary {
+    only_invites(old @board, @board, apart_from: from) and @board.answer == old @board.answer
+  } else {
+    invites_nobody(old @board, @board) and @board.answer is not none
+  }
+
+  claim if report is :accepted(session) {
+    acceptance = Acceptance { destination: from, session }
+    @board.answer == (old @board.answer else :accepted(acceptance))
+      and (@board.answer == :accepted(acceptance) or @board.outbox.has(:hang_up(acceptance)))
+      and (old @board.answer is not none or @board.status(from) == :won)
+      and cancels_all(old @board, @board.outbox, :accepted_elsewhere, apart_from: from)
+  }
+
+  claim if report is :refused_for_everyone(refusal) {
+    @board.answer == (old @board.answer else :refused_for_everyone(from, refusal))
+      and (old @board.answer is not none or @board.status(from) == :refused(refusal))
+      and cancels_all(old @board, @board.outbox, :refused_elsewhere, apart_from: from)
+  }
+
+  claim match report {
+    :refused(refusal) if was_ringing => @board.status(from) == :refused(refusal)
+    :redirected(_) if was_ringing => @board.status(from) is some(:redirected | :refused(_))
+    :accepted(_) | :refused_for_everyone(_) => true
+    else => moves_nobody(old @board, @board)
+  }
+
+  claim if is_ordinary and @is_cut_off() {
+    moves(old @board, @board, from, to: @board.status(from))
+  }
+
+  claim if report is :redirected(targets) and was_ringing {
+    adds_only(old @board, @board, targets)
+  } else {
+    adds_only(old @board, @board, []) and identical(@schedule, old @schedule)
+  }
+
+  claim if report is :redirected(targets) and was_ringing and not @is_cut_off() {
+    @has_followed(from, targets, old self) and @remembers(from, targets, old self)
+  } else {
+    identical(@redirects, old @redirects)
+  }
+
+  @board.record(from, :reported(report))
+  match report {
+    :progress(_) => {}
+    :accepted(session) => @board.accept(Acceptance { destination: from, session })
+    :redirected(targets) => @redirect(from, targets)
+    :refused(refusal) => @board.refuse(from, refusal)
+    :refused_for_everyone(refusal) => @board.refuse_for_everyone(from, refusal)
+  }
 }
 
 fn Call.redirect(edit self, from: Str, targets: [Text]) {
@@ -507,8 +630,18 @@ fn Call.forward(edit self, from: Str, target: Str) -> Forward {
 }
 
 fn Call.invite_on_request(edit self, destination: Str, ring_for: TimeLimit?) {
+  claim only_invites(old @board, @board, apart_from: none)
+  claim if (old self).may_ring(destination) and not @is_cut_off() {
+    moves(old @board, @board, destination, to: :ringing)
+      and @board.outbox == old @board.outbox + [:invite(destination)]
+      and @requested == old @requested + [destination]
+  } else {
+    identical(self, old self)
+  }
+
   if @board.answer is not none or @is_cut_off() { return }
   if @board.was_invited(destination) or @fallback.has(destination) { return }
+  @requested = proof_only(@requested + [destination])
   @board.add(destination, ring_for)
   @board.record(destination, :rung_on_request)
   invite(edit @board, edit @schedule, destination)
@@ -536,6 +669,7 @@ fn Call.catch_up(edit self) {
     }
   }
 
+  claim @cancels_just_the_overdue(old self, @board.outbox)
   claim if old @board.answer is not none { identical(self, old self) }
   claim if (old self).next_due() is some(due) and @board.now >= due {
     @timers_left() < (old self).timers_left()
@@ -627,6 +761,7 @@ fn Call.run_schedule(edit self) {
   claim cancels_exactly(old @board, @board, @board.outbox)
   claim adds_no_branch(old @board, @board)
   claim ends_no_branch(old @board, @board)
+  claim times_out_all_due(old @board, @board)
   claim if not (old @schedule).has_timeout_by(@board.now) {
     only_invites(old @board, @board, apart_from: none)
   }
@@ -640,7 +775,7 @@ fn Call.run_schedule(edit self) {
   claim @schedule.is_next_waiting(@board)
 
   now = @board.now
-  for destination in @schedule.take_timed_out(now) { @board.cancel(destination, :timed_out) }
+  @cancel_timed_out()
   if @should_bring_forward() { @schedule.bring_forward(now) }
   started = @schedule.take_started(now)
 
@@ -663,6 +798,7 @@ fn Call.run_schedule(edit self) {
   for at, destination in started {
     invariant cancels_exactly(old @board, @board, @board.outbox)
     invariant adds_no_branch(old @board, @board) and ends_no_branch(old @board, @board)
+    invariant @schedule.times_everyone(@board) and times_out_all_due(old @board, @board)
     invariant @schedule.timers_left() <= timers + at
     invariant every other: Text {
       if @board.status(other) == :waiting {
@@ -677,11 +813,38 @@ fn Call.run_schedule(edit self) {
   @schedule.drop_stale(@board)
 }
 
+fn Call.cancel_timed_out(edit self) {
+  claim cancels_exactly(old @board, @board, @board.outbox)
+  claim every destination: Text {
+    was = (old @board).status(destination)
+    is_due = was == :ringing and (old @board).has_rung_out(destination, by: @board.now)
+    @board.status(destination) == if is_due { :canceled(:timed_out) } else { was }
+  }
+
+  claim if (old @schedule).has_timeout_by(@board.now) {
+    @schedule.timers_left() < (old @schedule).timers_left()
+  } else {
+    @schedule.timers_left() == (old @schedule).timers_left() and identical(@board, old @board)
+  }
+
+  timed_out = @schedule.take_timed_out(@board.now)
+  for at, destination in timed_out {
+    invariant every other: Text {
+      was = (old @board).status(other)
+      is_done = was == :ringing and timed_out[..at].has(other)
+      @board.status(other) == if is_done { :canceled(:timed_out) } else { was }
+    }
+
+    @board.cancel(destination, :timed_out)
+  }
+}
+
 // Invites a destination and starts its timer, if it's still waiting.
 fn invite(edit board: Switchboard, edit schedule: Schedule, destination: Str) {
   // Sums of times are clamped, but any time before a deadline has room for a timer after it.
   proved require board.now + 1us > board.now
   proved require schedule.agrees_with(board)
+  claim if (old schedule).times_everyone(old board) { schedule.times_everyone(board) }
   claim schedule.agrees_with(board) and keeps_histories(old board, board)
   claim only_invites(old board, board, apart_from: none)
   claim cancels_exactly(old board, board, board.outbox)
@@ -789,6 +952,13 @@ spec fn Call.may_give_up(self, answer: Answer) -> Bool {
   }
 }
 
+// Whether the rules that must always hold let a request invite a destination.
+spec fn Call.may_ring(self, destination: Str) -> Bool {
+  @board.answer is none
+    and not @board.was_invited(destination)
+    and not is_last_resort(@plan, destination)
+}
+
 // Whether a destination is a last resort that hasn't been invited.
 spec fn Call.holds(self, destination: Str) -> Bool {
   @fallback.has(destination) and not @board.was_invited(destination)
@@ -811,6 +981,22 @@ spec fn Call.ends_no_live_branch(self, before: Switchboard, apart_from: Str?) ->
         and not @board.is_open(destination)
         and apart_from != destination {
       times_out(before, @board, destination) or @was_ruled_out(destination)
+    }
+  }
+}
+
+// Whether the cancellations that are new go to just those whose own time to ring is up, or to
+// everyone who was ringing if the cutoff has come.
+spec fn Call.cancels_just_the_overdue(self, before: Call, actions: [Action]) -> Bool {
+  opaque
+  every destination: Text {
+    every cause: CancelCause {
+      is_overdue = before.board.status(destination) == :ringing
+        and (before.board.has_rung_out(destination, by: @board.now)
+          or @board.now >= before.cutoff())
+      actions.has(:cancel(destination, cause))
+        == ((is_overdue and cause == :timed_out)
+          or before.board.outbox.has(:cancel(destination, cause)))
     }
   }
 }

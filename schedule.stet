@@ -18,6 +18,8 @@ pub type Schedule {
     every sooner in later..@upcoming.size { @upcoming[sooner].delay <= @upcoming[later].delay }
   }
 
+  claim is_heap(@timeouts.items(), is_sooner)
+
 pub fn Schedule.new(soonest_first: [Target]) -> Schedule {
   proved require every later in 0..soonest_first.size {
     every sooner in 0..later { soonest_first[sooner].delay <= soonest_first[later].delay }
@@ -31,6 +33,9 @@ pub fn Schedule.add_timeout(edit self, destination: Str, at: Duration) {
   claim every timeout in @timeouts.items() {
     timeout == Timeout { at, destination } or (old @timeouts).items().has(timeout)
   }
+
+  claim @has_timeout(destination, at)
+  claim every timeout in (old @timeouts).items() { @timeouts.items().has(timeout) }
 
   @timeouts.push(Timeout { at, destination }, is_sooner)
 }
@@ -66,11 +71,20 @@ pub fn Schedule.take_timed_out(edit self, now: Duration) -> List<Text> {
     }
   }
 
+  claim every timeout in (old @timeouts).items() {
+    result.has(timeout.destination) or (timeout.at > now and @timeouts.items().has(timeout))
+  }
+
   var timed_out = List<Text>()
   while @next_timeout() is some(at) and at <= now and @timeouts.pop(is_sooner) is some(timeout) {
+    invariant every earlier in (old @timeouts).items() {
+      timed_out.has(earlier.destination) or @timeouts.items().has(earlier)
+    }
+
     timed_out.push(timeout.destination)
   }
 
+  proof heap_root_is_minimum(@timeouts.items(), is_sooner)
   timed_out
 }
 
@@ -89,6 +103,9 @@ pub fn Schedule.drop_stale(edit self, board: Switchboard) {
   }
 
   claim every timeout in @timeouts.items() { (old @timeouts).items().has(timeout) }
+  claim every timeout in (old @timeouts).items() {
+    @timeouts.items().has(timeout) or board.status(timeout.destination) != :ringing
+  }
 
   while @upcoming.last() is some(next) and board.status(next.destination) != :waiting {
     _ = @upcoming.pop()
@@ -119,6 +136,21 @@ pub spec fn Schedule.agrees_with(self, board: Switchboard) -> Bool {
     board.was_invited(timeout.destination)
       and board.rings_until.get(timeout.destination) == some(some(timeout.at))
   }
+}
+
+// Whether everyone who is ringing for a limited time has a timeout.
+pub spec fn Schedule.times_everyone(self, board: Switchboard) -> Bool {
+  opaque
+  every destination: Text {
+    if board.status(destination) == :ringing
+        and board.rings_until.get(destination) is some(some(at)) {
+      @has_timeout(destination, at)
+    }
+  }
+}
+
+spec fn Schedule.has_timeout(self, destination: Str, at: Duration) -> Bool {
+  @timeouts.items().has(Timeout { at, destination })
 }
 
 // Whether the upcoming targets all come from the plan, and include each one that's still waiting.

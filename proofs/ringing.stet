@@ -1,4 +1,5 @@
-// Why finding loops keeps every redirect leading somewhere.
+// Why finding loops keeps every redirect leading somewhere, and why a new invitation is handed
+// over.
 
 part of ringing
 
@@ -27,5 +28,12 @@ proof fn target_carries_on(
   } by {
     forwarding.one_step_back(later, from, target, end)
     forwarding.chains_join(later, from, end)
+  }
+}
+
+proof fn invitation_is_in_outbox(before: Switchboard, after: Switchboard, destination: Text) {
+  require after.taken == before.taken
+  claim if after.was_invited(destination) and not before.was_invited(destination) {
+    after.outbox.has(:invite(destination))
   }
 }
