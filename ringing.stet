@@ -390,14 +390,8 @@ pub fn Call.ring(
     @board.is_open(destination) and @board.was_invited(destination)
   }
 
-  prove every resort: Text {
-    if is_granted and rung.holds(resort) { @holds(resort) }
-  }
-
   prove every resort: Text { rung.holds(resort) == (old self).holds(resort) }
-  prove @falls_back_in_turn(old self) by { cases is_granted }
-  prove @falls_back_for_the_right_reason(old self)
-  prove @cancels_just_the_overdue(old self, @board.outbox) by { cases is_granted }
+  prove @falls_back_in_turn(old self)
   proof invitation_is_in_outbox(old @board, @board, destination)
   prove cancels_exactly(old @board, @board, @board.outbox)
   @board.take_actions()

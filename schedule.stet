@@ -84,6 +84,7 @@ pub fn Schedule.take_timed_out(edit self, now: Duration) -> List<Text> {
     timed_out.push(timeout.destination)
   }
 
+  // The next timeout isn't due, and no other is sooner.
   proof heap_root_is_minimum(@timeouts.items(), is_sooner)
   timed_out
 }
