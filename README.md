@@ -147,23 +147,24 @@ fn send(actions: [Action]) {
 A call with 100,000 branches, last resorts or requests to `ring` takes well under a second in all. The slow case is a redirect where many earlier ones lead to its sender, and many lead on from its target, as when one huge team forwards both to itself and to another. 1,000 of those take 0.04 s, and 10,000 take about five seconds.
 
 ## What's proved
-These hold for any plan, and any reports from invited destinations, in any order and at any times. The claims are in proved.stet and ringing.stet, and on the type in switchboard.stet.
+These hold for any plan, any requests to `ring` and any reports from invited destinations, in any order and at any times. The claims are in proved.stet and ringing.stet, and on the type in switchboard.stet.
 
 A branch is *open* while it's ringing or waiting. The *cutoff* is the deadline, or `fall_back_after` if that applies and the call hasn't fallen back yet. A target that's waiting is *too late* once the call has fallen back. Before that, it's too late if the plan only has it at or after the cutoff, and stages can't move up, because of `keep_delays` or because nobody has been invited.
 
 **The final answer**
 - If you keep advancing to `next_due()`, that comes to an end, and the caller gets exactly one final answer. `next_due()` is none just when there's an answer, and is never past the cutoff.
-- After each `advance` or report, the caller is still waiting just if somebody is ringing, or a target is waiting and isn't too late. Only hang-ups follow the final answer.
+- After each `advance`, `ring` or report, the caller is still waiting just if somebody is ringing, or a target is waiting and isn't too late. Only hang-ups follow the final answer.
 - The first acceptance that comes while the caller is waiting wins. Every other one is hung up, and the winning session never is.
 - A refusal for everyone that comes while the caller is waiting is the final answer, and nobody is invited after it.
 - When a call runs out of branches or time, its answer is a refusal that one of its branches ended with, and no branch ended with one of a better rank. It's only `nobody_invited` if nobody was, whatever loops there were. The order of the ranks, and ties, are only tested.
 
 **Branches**
-- No destination is invited twice, or unless the plan or a redirect names it.
-- With `max_unplanned`, a call has at most that many more branches than its plan has targets and last resorts.
+- No destination is invited twice, or unless the plan, a redirect or `ring` names it.
+- With `max_unplanned`, a call has at most that many more branches than its plan has targets and last resorts, plus one for each `ring`.
 - An ordinary refusal or a redirect from a destination that's ringing ends its own branch.
-- Before the cutoff, neither of those ends any other branch, and nor does progress or an `advance`, unless that branch has rung for its whole `ring_for`, is too late, or is a last resort that's waiting. Those that are waiting are only skipped as the call ends.
+- Before the cutoff, neither of those ends any other branch, and nor does progress, a `ring` or an `advance`, unless that branch has rung for its whole `ring_for`, is too late, or is a last resort that's waiting. Those that are waiting are only skipped as the call ends.
 - An acceptance, a refusal for everyone, the caller's leaving and the cutoff each cancel everyone else who is still ringing.
+- An `advance` cancels just those who have rung for their whole `ring_for`, or everyone who is ringing once the cutoff has come.
 - A cancellation goes only to a destination that's ringing, at most once, and never to one as it wins.
 - Every report goes into its sender's history, with its time, and nothing in a history is changed or lost.
 
@@ -171,6 +172,11 @@ A branch is *open* while it's ringing or waiting. The *cutoff* is the deadline, 
 - A last resort is only invited before the deadline, when nobody else is ringing and no stage can still start, and if its first entry covers the reason. So no redirect gets one invited out of turn.
 - Before the deadline, the caller never gets an ordinary refusal, or `nobody_invited`, while an untried last resort covers the reason.
 - `fallback_reason()` is none just until a last resort is invited. It's then the reason of the search's most useful refusal, or `unavailable` if the search invited nobody, and it never changes.
+
+**Ringing one more destination**
+- `ring` cancels just those whom advancing to that time would have.
+- Before the cutoff, it invites the destination and leaves it ringing, unless that one has been invited before or is a last resort, or the caller has an answer. Any other request adds no branch.
+- It uses up none of `max_unplanned`. At or after the deadline, it leaves the caller with an answer.
 
 **Redirects** that come before the cutoff, from a destination that's ringing
 - The search for loops finds just those targets that are the sender, or whose earlier redirects lead back to it by any number of steps.
@@ -180,9 +186,10 @@ A branch is *open* while it's ringing or waiting. The *cutoff* is the deadline, 
 Every method ends, and no lookup in the package's code can fail. Overflow of its counts is checked at run time, and the proofs are about calls that return.
 
 ## What's only tested
-- That stages start neither early nor late, that branches time out as soon as they should, that `next_due()` names those times, and which `ring_for` each branch gets.
+- That stages start neither early nor late, that a report times out the branches that are overdue, that `next_due()` names those times, and which `ring_for` each branch gets.
 - That a plan that has no targets, or begins too late, is due at 0s.
 - That last resorts are tried in the plan's order, what they cover by default, and that a redirect at or after the cutoff counts as `no_answer`.
+- That a request to `ring` that's turned down leaves no other trace.
 - How reports, actions, answers and events print.
 - That the count doesn't reach `max_unplanned` too soon, or let in extra destinations when a plan repeats some.
 - Time and memory, in wide calls and with hostile redirects.
