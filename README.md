@@ -149,49 +149,50 @@ A call with 100,000 branches, last resorts or requests to `ring` takes well unde
 ## What's proved
 These hold for any plan, any requests to `ring` and any reports from invited destinations, in any order and at any times. The claims are in proved.stet and ringing.stet, and on the type in switchboard.stet.
 
-A branch is *open* while it's ringing or waiting. The *cutoff* is the deadline, or `fall_back_after` if that applies and the call hasn't fallen back yet. A target that's waiting is *too late* once the call has fallen back. Before that, it's too late if the plan only has it at or after the cutoff, and stages can't move up, because of `keep_delays` or because nobody has been invited.
+The *cutoff* is the deadline, or `fall_back_after` if that applies and the call hasn't fallen back yet. A target that's waiting is *too late* once the call has fallen back. Before that, it's too late if its stage is due at or after the cutoff and can't move up. Stages can't move up with `keep_delays`, or until somebody has been invited.
 
 **The final answer**
-- If you keep advancing to `next_due()`, that comes to an end, and the caller gets exactly one final answer. `next_due()` is none just when there's an answer, and is never past the cutoff.
+- If you keep advancing to `next_due()`, the call ends, and the caller gets exactly one final answer. `next_due()` is none just when there's an answer, and is never past the cutoff.
 - After each `advance`, `ring` or report, the caller is still waiting just if somebody is ringing, or a target is waiting and isn't too late. Only hang-ups follow the final answer.
 - The first acceptance that comes while the caller is waiting wins. Every other one is hung up, and the winning session never is.
 - A refusal for everyone that comes while the caller is waiting is the final answer, and nobody is invited after it.
-- When a call runs out of branches or time, its answer is a refusal that one of its branches ended with, and no branch ended with one of a better rank. It's only `nobody_invited` if nobody was, whatever loops there were. The order of the ranks, and ties, are only tested.
+- When a call runs out of branches or time, its answer is the most useful refusal that any branch ended with, counting a timeout as `no_answer`. It's only `nobody_invited` if nobody was invited. Which reasons are the more useful, and who wins a tie, are only tested.
 
 **Branches**
-- No destination is invited twice, or unless the plan, a redirect or `ring` names it.
+- No destination is invited twice. Nobody is invited unless the plan, a redirect or `ring` names them.
 - With `max_unplanned`, a call has at most that many more branches than its plan has targets and last resorts, plus one for each `ring`.
 - An ordinary refusal or a redirect from a destination that's ringing ends its own branch.
-- Before the cutoff, neither of those ends any other branch, and nor does progress, a `ring` or an `advance`, unless that branch has rung for its whole `ring_for`, is too late, or is a last resort that's waiting. Those that are waiting are only skipped as the call ends.
 - An acceptance, a refusal for everyone, the caller's leaving and the cutoff each cancel everyone else who is still ringing.
+- Apart from those, a branch that's ringing only ends once it has rung for its whole `ring_for`, and a target that's waiting is only skipped if it's too late. Nobody is skipped until the call ends.
 - An `advance` cancels just those who have rung for their whole `ring_for`, or everyone who is ringing once the cutoff has come.
 - A cancellation goes only to a destination that's ringing, at most once, and never to one as it wins.
 - Every report goes into its sender's history, with its time, and nothing in a history is changed or lost.
 
 **Last resorts**
-- A last resort is only invited before the deadline, when nobody else is ringing and no stage can still start, and if its first entry covers the reason. So no redirect gets one invited out of turn.
+- A last resort is only invited before the deadline, when nobody else is ringing and no stage can still start, and if it covers the reason (by its first entry, if it's listed twice). So no redirect gets one invited out of turn.
 - Before the deadline, the caller never gets an ordinary refusal, or `nobody_invited`, while an untried last resort covers the reason.
 - `fallback_reason()` is none just until a last resort is invited. It's then the reason of the search's most useful refusal, or `unavailable` if the search invited nobody, and it never changes.
 
 **Ringing one more destination**
 - `ring` cancels just those whom advancing to that time would have.
-- Before the cutoff, it invites the destination and leaves it ringing, unless that one has been invited before or is a last resort, or the caller has an answer. Any other request adds no branch.
+- Before the cutoff, it invites the destination and leaves it ringing, unless that one has been invited before or is a last resort, or the caller has an answer. A request that's turned down adds no branch.
 - It uses up none of `max_unplanned`. At or after the deadline, it leaves the caller with an answer.
 
 **Redirects** that come before the cutoff, from a destination that's ringing
-- The search for loops finds just those targets that are the sender, or whose earlier redirects lead back to it by any number of steps.
-- Every other target is invited, unless it has been already, or is a last resort, or the call's count has reached `max_unplanned`. A forward that's held never counts toward a loop.
-- If no target carries on, the sender ends with `no_answer` just when one is held, and with `forwarding_loop` just when none is held and some target loops.
+- A destination that the redirect names is a loop just if it's the sender, or earlier redirects lead from it back to the sender. Forwards that were `held` or `over_limit` don't count, even if their destination has been invited since.
+- Every other destination that it names is invited, unless it has been already, is a last resort, or is over `max_unplanned`. That the limit isn't reached too soon is only tested.
+- If all that it names are held, loops or over the limit, the sender ends with a refusal: `no_answer` if one is held, or else `forwarding_loop` if one loops, or else `forwarding_limit`. If it names nobody, that's `not_found`.
+- Otherwise the sender ends as `redirected`. That doesn't prove that anybody carries on for it, since a destination that has already refused or timed out counts too (see REVIEWS.md).
 
 Every method ends, and no lookup in the package's code can fail. Overflow of its counts is checked at run time, and the proofs are about calls that return.
 
 ## What's only tested
-- That stages start neither early nor late, that a report times out the branches that are overdue, that `next_due()` names those times, and which `ring_for` each branch gets.
+- That each stage invites its targets, neither early nor late, that a report times out the branches that are overdue, that `next_due()` names those times, and which `ring_for` each branch gets.
 - That a plan that has no targets, or begins too late, is due at 0s.
 - That last resorts are tried in the plan's order, what they cover by default, and that a redirect at or after the cutoff counts as `no_answer`.
 - That a request to `ring` that's turned down leaves no other trace.
 - How reports, actions, answers and events print.
-- That the count doesn't reach `max_unplanned` too soon, or let in extra destinations when a plan repeats some.
+- That redirects get no extra room under `max_unplanned` from a repeat in the plan, or from a `ring` that adds no branch.
 - Time and memory, in wide calls and with hostile redirects.
 - The entries in a history other than reports, the `hung_up` status, and the order of branches and of the actions before the answer.
 
