@@ -82,6 +82,8 @@ pub fn Fallback.has(self, destination: Str) -> Bool { @covered.has(destination) 
 pub fn Fallback.is_pending(self) -> Bool {
   claim result == (@reason is none and any destination: Text { @has(destination) })
 
+  // This names a last resort for the `any`. A program that adds the package may not find one.
+  prove @covered.is_empty() or @has(@covered.key_at(0))
   @reason is none and not @covered.is_empty()
 }
 

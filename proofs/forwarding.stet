@@ -11,6 +11,11 @@ spec fn Redirects.is_closed(self, way: Way, found: Set<Text>) -> Bool {
   }
 }
 
+// A lemma's text has no limit on its size, so it can't be passed to `neighbors`, which is code.
+spec fn Redirects.is_neighbor(self, way: Way, near: Str, far: Str) -> Bool {
+  if way is :upstream { @has(far, near) } else { @has(near, far) }
+}
+
 pub proof fn leads_to_itself(redirects: Redirects, destination: Str) {
   claim redirects.leads(destination, destination)
 }
@@ -28,9 +33,13 @@ pub proof fn one_step_back(redirects: Redirects, from: Text, next: Text, to: Str
 
 proof fn neighbors_join(redirects: Redirects, way: Way, start: Str, near: Str) {
   require redirects.joins(way, start, near)
-  claim every far in redirects.neighbors(way, near) { redirects.joins(way, start, far) }
+  claim every far: Text {
+    if redirects.is_neighbor(way, near, far) { redirects.joins(way, start, far) }
+  }
 
-  prove every far in redirects.neighbors(way, near) { redirects.joins(way, start, far) } by {
+  prove every far: Text {
+    if redirects.is_neighbor(way, near, far) { redirects.joins(way, start, far) }
+  } by {
     if way is :upstream {
       one_step_back(redirects, far, near, start)
     } else {
