@@ -2,6 +2,7 @@ import ringing { Acceptance, Call, Event, LastResort, Plan, Reason, Refusal, Tar
 
 pub const busy = Refusal { reason: :busy }
 pub const declined = Refusal { reason: :declined }
+pub const unavailable = Refusal { reason: :unavailable }
 
 pub const most_useful_first: List<Reason> = [
   :needs_credentials,
@@ -24,6 +25,13 @@ pub const voicemail_plan = Plan {
   targets: [Target { destination: "desk", ring_for: 15s }, Target { destination: "mobile" }],
   last_resorts: [service, voicemail],
   fall_back_after: 30s,
+  give_up_after: 60s,
+}
+
+// Its voicemail doesn't cover `unavailable`, so it matters how each branch ends.
+pub const choosy_plan = Plan {
+  targets: [Target { destination: "desk" }, Target { destination: "mobile", ring_for: 15s }],
+  last_resorts: [LastResort { destination: "voicemail", covers: [:busy, :no_answer] }],
   give_up_after: 60s,
 }
 

@@ -1,7 +1,7 @@
 // Last resorts that are waiting their turn, and redirects to them.
 
 import ringing { Call, LastResort, Plan, Refusal, Target }
-import ./helpers { picked_up, printed_events, start_plan, voicemail_plan }
+import ./helpers { choosy_plan, picked_up, printed_events, start_plan, unavailable, voicemail_plan }
 
 const no_answer = Refusal { reason: :no_answer }
 
@@ -22,6 +22,50 @@ test "a held forward outranks a loop and the limit, but not a destination that c
   expect call.report(1s, "desk", :redirected([other, "voicemail"])) == []
   expect call.branch("desk")?.status
     == if other == "mobile" { :redirected } else { :refused(no_answer) }
+}
+
+test "a desk that asks for voicemail gets it, though the mobile that it also names has refused" {
+  var call = start_plan(choosy_plan)
+  _ = call.report(1s, "mobile", :refused(unavailable))
+  expect call.report(2s, "desk", :redirected(["mobile", "voicemail"])) == [:invite("voicemail")]
+  expect call.fallback_reason() == :no_answer
+  expect call.branch("desk")?.status == :refused(no_answer)
+  expect printed_events(call, "desk").last_items(2)
+    == ["forward to mobile: already_invited", "forward to voicemail: held"]
+}
+
+test "it gets voicemail if the mobile refuses afterward" {
+  var call = start_plan(choosy_plan)
+  expect call.report(1s, "desk", :redirected(["mobile", "voicemail"])) == []
+  expect call.report(2s, "mobile", :refused(unavailable)) == [:invite("voicemail")]
+  expect call.fallback_reason() == :no_answer
+}
+
+test "it gets voicemail if the mobile redirects back, which is still a loop" {
+  var call = start_plan(choosy_plan)
+  _ = call.report(1s, "desk", :redirected(["mobile", "voicemail"]))
+  expect call.report(2s, "mobile", :redirected(["desk"])) == [:invite("voicemail")]
+  expect call.fallback_reason() == :no_answer
+  expect call.branch("mobile")?.status == :refused(Refusal { reason: :forwarding_loop })
+}
+
+test "the rest of a redirect that's held is invited, and its sender's refusal ranks as usual" {
+  var call = start_plan(choosy_plan)
+  expect call.report(1s, "desk", :redirected(["home", "voicemail"])) == [:invite("home")]
+  expect call.branch("desk")?.status == :refused(no_answer)
+  expect call.report(2s, "mobile", :refused(unavailable)) == []
+  expect call.report(3s, "home", :refused(Refusal { reason: :not_found })) == [:invite("voicemail")]
+  expect call.report(4s, "voicemail", :refused(Refusal { reason: :failed }))
+    == [:answer(:refused("desk", no_answer))]
+}
+
+test "a redirect with nothing held hands over, even to a destination that has refused" {
+  var call = start_plan(choosy_plan)
+  _ = call.report(1s, "mobile", :refused(unavailable))
+  expect call.report(2s, "desk", :redirected(["mobile"]))
+    == [:answer(:refused("mobile", unavailable))]
+  expect call.branch("desk")?.status == :redirected
+  expect call.branch("voicemail")?.status == :skipped
 }
 
 test "last resorts come between the targets and what redirects add, and use up no room" {
