@@ -284,6 +284,13 @@ pub fn Call.report(edit self, now: Duration, from: Str, report: Report) -> List<
     identical(@redirects, old @redirects)
   }
 
+  // Whoever asks for a last resort hasn't answered, whomever else they name and whenever they ask.
+  claim if report is :redirected(targets)
+      and (old @board).status(from) == :ringing
+      and any_is_waiting_last_resort(targets, old self) {
+    @board.status(from) == :refused(Refusal { reason: :no_answer })
+  }
+
   // No stranger is rung. Only a redirect adds a branch, and only for a destination that it names.
   claim if report is :redirected(targets) and (old @board).status(from) == :ringing {
     adds_only(old @board, @board, targets)
@@ -996,12 +1003,13 @@ spec fn Call.cancels_just_the_overdue(self, before: Call, actions: [Action]) -> 
 }
 
 // Whether each target of a redirect has been invited, unless it leads back to the sender by the
-// earlier redirects, is held or is over the limit, and the sender's status says if none goes on.
+// earlier redirects, is held or is over the limit, and the sender is refused if one is held or none
+// goes on.
 spec fn Call.has_followed(self, from: Str, targets: [Text], before: Call) -> Bool {
-  status: Status = if any_goes_on(targets, from, before, @board) {
-    :redirected
-  } else if any_is_held(targets, from, before) {
+  status: Status = if any_is_held(targets, from, before) {
     :refused(Refusal { reason: :no_answer })
+  } else if any_goes_on(targets, from, before, @board) {
+    :redirected
   } else if any_loops(targets, from, before.redirects) {
     :refused(Refusal { reason: :forwarding_loop })
   } else {
@@ -1027,6 +1035,12 @@ spec fn any_goes_on(targets: [Text], from: Str, before: Call, board: Switchboard
 spec fn any_is_held(targets: [Text], from: Str, before: Call) -> Bool {
   any target in targets {
     before.holds(target) and not before.redirects.leads(target, from)
+  }
+}
+
+spec fn any_is_waiting_last_resort(targets: [Text], call: Call) -> Bool {
+  any target in targets {
+    is_last_resort(call.plan, target) and call.board.status(target) == :waiting
   }
 }
 

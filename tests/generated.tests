@@ -68,6 +68,16 @@ fn check_call(plan: Plan, edit rng: Rng, has_requests: Bool = false) {
   expect sent == model.actions and call.branches() == model.branches()
   check_outcome(call, sent, acceptances)
   check_histories(call, sent)
+  check_held_forwards_count(call)
+}
+
+// Once somebody has asked for a last resort, no worse refusal can hide that from the caller.
+fn check_held_forwards_count(call: Call) {
+  entries = call.branches().flat_map(branch => branch.history)
+  if entries.any(entry => entry.event is :forwarded_to(_, :held))
+      and call.answer() is some(:refused(_, refusal)) {
+    expect refusal.reason is :needs_credentials | :unsupported | :busy | :declined | :no_answer
+  }
 }
 
 fn check_cancels_no_more_than_advancing(actions: [Action], take model: Model, now: Duration) {

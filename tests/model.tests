@@ -182,7 +182,7 @@ fn Model.end(edit self, answer: Answer, cause: CancelCause) {
   @actions.push(:answer(answer))
 }
 
-// Returns why the redirect led nowhere, if it did.
+// Returns the reason, if the redirect counts as a refusal.
 fn Model.follow(edit self, from: Str, targets: [Text]) -> Reason? {
   if @now >= @plan.give_up_after or @is_search_overdue() { return :no_answer }
   if targets.is_empty() { return :not_found }
@@ -198,8 +198,8 @@ fn Model.follow(edit self, from: Str, targets: [Text]) -> Reason? {
     if line.name == from { line.sent_to = counted }
   }
 
-  if onward.any(name => @actions.has(:invite(name))) { return none }
   if targets.any(name => @is_in_reserve(name)) { return :no_answer }
+  if onward.any(name => @actions.has(:invite(name))) { return none }
   if onward.size < targets.size { :forwarding_loop } else { :forwarding_limit }
 }
 
