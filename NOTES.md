@@ -19,6 +19,8 @@ Should `ring` be able to invite a last resort that's waiting? Its ticket says th
 13. A last resort is invited only when nobody else is ringing and no stage can still start, and never by a redirect.
 14. Before the deadline, the caller never gets an ordinary refusal, or `nobody_invited`, while an untried last resort covers the reason.
 15. Ringing one more destination never cancels anyone whom advancing to that time wouldn't have.
+16. A separate program that adds the package can be proved and released, with no claim dropped or weakened to get there.
+17. A redirect that names a waiting last resort ends its ringing sender as `no_answer`.
 
 ## Other rules
 The owner has settled these, which SPEC.md leaves open.
@@ -47,7 +49,7 @@ These are the finer points.
 - An ordinary refusal or a redirect counts only while its branch is ringing. An acceptance counts from any destination that was invited, even if its branch has ended. Every report from one goes into its history.
 - A losing acceptance is hung up each time that it's reported, since the first hang-up may have been lost.
 - A destination that a redirect adds gets a fresh `ring_for` as long as the sender's. One from a later stage keeps its own, and doesn't count toward `max_unplanned`.
-- A redirect that leads nowhere is a refusal: `no_answer` if any of its destinations was held, or else `forwarding_loop` if any looped, or else `forwarding_limit`, or `not_found` if it names nobody. One that comes at or after the deadline isn't followed, and counts as `no_answer`. So does one from the search that comes at or after `fall_back_after`.
+- A redirect that has nothing held and leads nowhere is a refusal: `forwarding_loop` if any of its destinations looped, or else `forwarding_limit`, or `not_found` if it names nobody. One that comes at or after the deadline isn't followed, and counts as `no_answer`. So does one from the search that comes at or after `fall_back_after`.
 - Cancellations come before the final answer in a list of actions, and only hang-ups ever follow it.
 - A report, action, answer, acceptance or history event prints its session after " on ", and leaves both out if the session is empty.
 - An empty redirect prints as "redirects to nobody", and empty progress as "reports progress".
@@ -59,6 +61,7 @@ These are the finer points of last resorts.
 - `fall_back_after` ends the search even if no last resort covers the reason. The caller is then answered.
 - The reason for falling back is fixed when the search ends. What the last resorts say can change the caller's answer, but not which of them are tried.
 - A redirect to a last resort that's waiting is held, even if that one doesn't cover the reason, and doesn't count toward loops. One to a last resort that has been invited is like any other.
+- The sender of a held forward has a refusal that ranks and ties like any other. Its other forwards are still recorded, and count toward loops.
 - Once the call has fallen back, no stage starts, and every redirect is followed until the deadline. It can invite a target whose stage never started.
 - Last resorts are `waiting` from the start, are skipped if the call ends without them, and don't count toward `max_unplanned`.
 

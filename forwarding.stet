@@ -92,10 +92,10 @@ pub fn Redirects.loops(self, from: Str, targets: [Text]) -> Set<Text> {
   loops
 }
 
-// Returns why a redirect led nowhere, or none if another branch carries on for it.
-pub fn dead_end(forwards: [Forward]) -> Reason? {
-  if forwards.has(:invited) or forwards.has(:already_invited) { return none }
+// Returns the reason if a redirect counts as a refusal, or none if it hands the call on.
+pub fn refusal_reason(forwards: [Forward]) -> Reason? {
   if forwards.has(:held) { return :no_answer }
+  if forwards.has(:invited) or forwards.has(:already_invited) { return none }
   if forwards.has(:looped) { return :forwarding_loop }
   if forwards.has(:over_limit) { :forwarding_limit } else { :not_found }
 }

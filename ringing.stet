@@ -18,7 +18,7 @@ import ./changes {
 }
 import ./choosing { best_refusal, is_most_useful, offers }
 import ./fallback { Fallback }
-import ./forwarding { Redirects, dead_end }
+import ./forwarding { Redirects, refusal_reason }
 import ./history
 import ./messages
 import ./plans { is_last_resort, is_target, search_deadline }
@@ -581,7 +581,7 @@ fn Call.redirect(edit self, from: Str, targets: [Text]) {
   prove (forwards.has(:invited) or forwards.has(:already_invited))
     == any_goes_on(targets, from, old self, @board)
   prove targets.is_empty() or forwards.has(forwards[0])
-  match dead_end(forwards) {
+  match refusal_reason(forwards) {
     some(reason) => @board.refuse(from, Refusal { reason })
     none => {
       spec before = @board

@@ -16,12 +16,11 @@ test "a desk that forwards to voicemail doesn't cut off the mobile" {
     == [:refused(no_answer), :won, :skipped, :skipped]
 }
 
-test "a held forward outranks a loop and the limit, but not a destination that carries on" {
+test "a held forward outranks a loop, the limit and a destination that carries on" {
   var call = start_plan(Plan { ..voicemail_plan, max_unplanned: 0 })
   other = each("desk", "home", "mobile")
   expect call.report(1s, "desk", :redirected([other, "voicemail"])) == []
-  expect call.branch("desk")?.status
-    == if other == "mobile" { :redirected } else { :refused(no_answer) }
+  expect call.branch("desk")?.status == :refused(no_answer)
 }
 
 test "a desk that asks for voicemail gets it, though the mobile that it also names has refused" {
@@ -71,8 +70,13 @@ test "a redirect with nothing held hands over, even to a destination that has re
 test "last resorts come between the targets and what redirects add, and use up no room" {
   var call = start_plan(Plan { ..voicemail_plan, max_unplanned: 1 })
   expect call.report(1s, "desk", :redirected(["service", "home", "car"])) == [:invite("home")]
-  expect call.branches().map(branch => "{branch.destination} {branch.status}")
-    == ["desk redirected", "mobile ringing", "service waiting", "voicemail waiting", "home ringing"]
+  expect call.branches().map(branch => "{branch.destination} {branch.status}") == [
+    "desk refused (no_answer)",
+    "mobile ringing",
+    "service waiting",
+    "voicemail waiting",
+    "home ringing",
+  ]
 }
 
 test "a last resort that's also a target is only a target" {
