@@ -205,6 +205,7 @@ pub fn Call.report(edit self, now: Duration, from: Str, report: Report) -> List<
     fails NotInvited {
   spec earlier = (old self).answer()
   spec is_ordinary = report is :progress(_) | :redirected(_) | :refused(_)
+  spec is_in_time = (old self).has_time(from, at: max(now, old @board.now))
 
   claim fails == not (old @board).issued().has(:invite(from))
   claim if fails { identical(self, old self) } else { @has_returned(old @board.taken + result) }
@@ -276,12 +277,16 @@ pub fn Call.report(edit self, now: Duration, from: Str, report: Report) -> List<
   }
 
   // A redirect that comes in time is followed and remembered, and no other report counts as one.
-  claim if report is :redirected(targets)
-      and (old @board).status(from) == :ringing
-      and max(now, old @board.now) < (old self).cutoff() {
+  claim if report is :redirected(targets) and (old @board).status(from) == :ringing and is_in_time {
     @has_followed(from, targets, old self) and @remembers(from, targets, old self)
   } else {
     identical(@redirects, old @redirects)
+  }
+
+  // One that comes too late adds nobody, and its sender hasn't answered.
+  claim if report is :redirected(_) and (old @board).status(from) == :ringing and not is_in_time {
+    @board.status(from) == :refused(Refusal { reason: :no_answer })
+      and adds_only(old @board, @board, [])
   }
 
   // Whoever asks for a last resort hasn't answered, whomever else they name and whenever they ask.
@@ -453,6 +458,7 @@ pub fn Call.branch(self, destination: Str) -> read Branch? {
 fn Call.take_in(edit self, from: Str, report: Report) {
   spec is_ordinary = report is :progress(_) | :redirected(_) | :refused(_)
   spec was_ringing = (old @board).status(from) == :ringing
+  spec is_in_time = (old self).has_time(from, at: old @board.now)
 
   proved require @board.was_invited(from)
   claim cancels_exactly(old @board, @board, @board.outbox)
@@ -480,12 +486,14 @@ fn Call.take_in(edit self, from: Str, report: Report) {
 
   claim match report {
     :refused(refusal) if was_ringing => @board.status(from) == :refused(refusal)
+    :redirected(_) if was_ringing and not is_in_time =>
+      @board.status(from) == :refused(Refusal { reason: :no_answer })
     :redirected(_) if was_ringing => @board.status(from) is some(:redirected | :refused(_))
     :accepted(_) | :refused_for_everyone(_) => true
     else => moves_nobody(old @board, @board)
   }
 
-  claim if is_ordinary and @is_cut_off() {
+  claim if is_ordinary and not is_in_time {
     moves(old @board, @board, from, to: @board.status(from))
   }
 
@@ -495,7 +503,7 @@ fn Call.take_in(edit self, from: Str, report: Report) {
     adds_only(old @board, @board, []) and identical(@schedule, old @schedule)
   }
 
-  claim if report is :redirected(targets) and was_ringing and not @is_cut_off() {
+  claim if report is :redirected(targets) and was_ringing and is_in_time {
     @has_followed(from, targets, old self) and @remembers(from, targets, old self)
   } else {
     identical(@redirects, old @redirects)
@@ -512,16 +520,22 @@ fn Call.take_in(edit self, from: Str, report: Report) {
 }
 
 fn Call.redirect(edit self, from: Str, targets: [Text]) {
+  spec is_in_time = (old self).has_time(from, at: old @board.now)
+
   claim only_invites(old @board, @board, apart_from: from)
   claim adds_only(old @board, @board, targets)
-  claim if @is_cut_off() { moves(old @board, @board, from, to: @board.status(from)) }
+  claim if not is_in_time { moves(old @board, @board, from, to: @board.status(from)) }
   claim if (old @board).status(from) != :ringing { identical(self, old self) }
   claim cancels_exactly(old @board, @board, @board.outbox)
   claim if (old @board).status(from) == :ringing {
     @board.status(from) is some(:redirected | :refused(_))
   }
 
-  claim if (old @board).status(from) == :ringing and not @is_cut_off() {
+  claim if (old @board).status(from) == :ringing and not is_in_time {
+    @board.status(from) == :refused(Refusal { reason: :no_answer })
+  }
+
+  claim if (old @board).status(from) == :ringing and is_in_time {
     @has_followed(from, targets, old self) and @remembers(from, targets, old self)
   } else {
     identical(@redirects, old @redirects)
@@ -555,7 +569,7 @@ fn Call.redirect(edit self, from: Str, targets: [Text]) {
       }
     }
 
-    invariant @board.status(from) == :ringing and not @is_cut_off()
+    invariant @board.status(from) == :ringing and @has_time(from, at: @board.now)
     invariant only_invites(old @board, @board, apart_from: none)
 
     forward = if loops.has(target) { Forward.looped } else { @forward(from, target) }
@@ -600,7 +614,7 @@ fn Call.redirect(edit self, from: Str, targets: [Text]) {
 // Invites one target of a redirect at once, even if the plan has it in a later stage. Only a last
 // resort has to wait its turn.
 fn Call.forward(edit self, from: Str, target: Str) -> Forward {
-  proved require @board.status(from) == :ringing and not @is_out_of_time()
+  proved require @board.status(from) == :ringing and @has_time(from, at: @board.now)
   claim only_invites(old @board, @board, apart_from: none)
   claim @board.status(from) == :ringing
   claim match result {
@@ -951,6 +965,11 @@ spec fn Call.may_give_up(self, answer: Answer) -> Bool {
   @board.now >= @deadline() or every resort: Text {
     if @fallback.covers(resort, reason) { @board.was_invited(resort) }
   }
+}
+
+// Whether a time is before both the cutoff and the end of a destination's own `ring_for`.
+spec fn Call.has_time(self, destination: Text, at: Duration) -> Bool {
+  at < @cutoff() and not @board.has_rung_out(destination, by: at)
 }
 
 // Whether the rules that must always hold let a request invite a destination.

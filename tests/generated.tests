@@ -69,6 +69,17 @@ fn check_call(plan: Plan, edit rng: Rng, has_requests: Bool = false) {
   check_outcome(call, sent, acceptances)
   check_histories(call, sent)
   check_held_forwards_count(call)
+  check_nobody_forwards_late(call)
+}
+
+// No branch sends the call anywhere once it has rung for its whole `ring_for`.
+fn check_nobody_forwards_late(call: Call) {
+  for branch in call.branches() {
+    limit = branch.ring_for else continue
+    invited = branch.history.first_where(entry => entry.event is :invited) else continue
+    forwards = branch.history.filter(entry => entry.event is :forwarded_to(_, _))
+    expect forwards.all(entry => entry.at - invited.at < limit)
+  }
 }
 
 // Once somebody has asked for a last resort, no worse refusal can hide that from the caller.

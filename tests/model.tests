@@ -185,6 +185,7 @@ fn Model.end(edit self, answer: Answer, cause: CancelCause) {
 // Returns the reason, if the redirect counts as a refusal.
 fn Model.follow(edit self, from: Str, targets: [Text]) -> Reason? {
   if @now >= @plan.give_up_after or @is_search_overdue() { return :no_answer }
+  if @find(from)?.due() is some(at) and at <= @now { return :no_answer }
   if targets.is_empty() { return :not_found }
 
   onward = targets.filter(target => not @leads_to(target, from))
