@@ -21,6 +21,7 @@ Should `ring` be able to invite a last resort that's waiting? Its ticket says th
 15. Ringing one more destination never cancels anyone whom advancing to that time wouldn't have.
 16. A separate program that adds the package can be proved and released, with no claim dropped or weakened to get there.
 17. A redirect that names a waiting last resort ends its ringing sender as `no_answer`.
+18. A redirect whose sender's time has run out is never followed.
 
 ## Other rules
 The owner has settled these, which SPEC.md leaves open.
@@ -43,13 +44,14 @@ These are the finer points.
 - Nobody is invited at the deadline itself, so a stage that's due just then can't start. Nor can one that's due at `fall_back_after`.
 - While the call goes on, a destination whose stage is too late to start is still `waiting`, and a redirect can invite it. Once only such destinations are left, the search ends at once, and so does the call unless it falls back. They're skipped when the call ends, and a later acceptance is hung up.
 - A plan that has no targets, or whose first stage is at or after the deadline or `fall_back_after`, is due at 0s, with or without `keep_delays`. Unless `ring` invites somebody before it, the first `advance` falls back for `unavailable`, or else answers `nobody_invited`. That's also the answer if the deadline comes before anyone is invited.
-- A report or a request to `ring` is handled before any timer that's overdue. So an acceptance wins even past the deadline, if the caller hasn't been answered yet.
+- A report or a request to `ring` is handled before any timer that's overdue. So an acceptance wins even past the deadline, if the caller hasn't been answered yet, and a late refusal keeps its reason.
 - A time that's earlier than one already given counts as that later time.
 - `ring_for` runs from when the invitation is issued. Progress doesn't extend it, and only goes into the history.
 - An ordinary refusal or a redirect counts only while its branch is ringing. An acceptance counts from any destination that was invited, even if its branch has ended. Every report from one goes into its history.
 - A losing acceptance is hung up each time that it's reported, since the first hang-up may have been lost.
 - A destination that a redirect adds gets a fresh `ring_for` as long as the sender's. One from a later stage keeps its own, and doesn't count toward `max_unplanned`.
-- A redirect that has nothing held and leads nowhere is a refusal: `forwarding_loop` if any of its destinations looped, or else `forwarding_limit`, or `not_found` if it names nobody. One that comes at or after the deadline isn't followed, and counts as `no_answer`. So does one from the search that comes at or after `fall_back_after`.
+- A redirect that has nothing held and leads nowhere is a refusal: `forwarding_loop` if any of its destinations looped, or else `forwarding_limit`, or `not_found` if it names nobody.
+- A redirect that comes at or after the deadline, or the end of its sender's `ring_for`, isn't followed, and counts as `no_answer`. So does one from the search that comes at or after `fall_back_after`.
 - Cancellations come before the final answer in a list of actions, and only hang-ups ever follow it.
 - A report, action, answer, acceptance or history event prints its session after " on ", and leaves both out if the session is empty.
 - An empty redirect prints as "redirects to nobody", and empty progress as "reports progress".

@@ -64,7 +64,7 @@ demo/main.stet has a whole loop to start from, and prints each branch's history.
 
 Without last resorts, the caller is answered sooner if nobody is ringing and no stage can start before that deadline, and whoever was waiting is skipped. Until then, a redirect or `ring` can still invite them. Unless `ring` has invited somebody, the first stage doesn't move up, so a plan that begins at or after its deadline is answered by the first `advance`.
 
-**Redirects.** Their destinations are invited at once, apart from last resorts and those that have been invited before. A destination whose own redirects lead back to the sender is recorded as a loop.
+**Redirects.** Their destinations are invited at once, apart from last resorts and those that have been invited before. A destination whose own redirects lead back to the sender is recorded as a loop. A redirect that comes at or after the end of its sender's `ring_for` isn't followed, whether or not you've advanced to that time. A sender that's still ringing then ends as refused (`no_answer`), with no cancellation.
 
 **Refusals.** When nobody accepts, the caller gets the refusal whose reason comes first here, along with its `detail`. A destination that ran out of time counts as `no_answer`.
 1. The caller can mend it: `needs_credentials`, `unsupported`.

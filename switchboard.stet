@@ -55,6 +55,17 @@ pub type Switchboard {
     every destination: Text { not @is_open(destination) }
   }
 
+  // A destination's time to ring runs from the invitation that's in its history.
+  claim every destination: Text {
+    (@rings_until.get(destination) is not none) == @was_invited(destination)
+  }
+
+  claim every destination: Text {
+    if @roster.branches.get(destination) is some(branch) {
+      shows_invitation(branch.history, branch.ring_for, @rings_until.get(destination))
+    }
+  }
+
   // Nothing that's in a history is ever changed or lost.
   claim every method { keeps_histories(old self, self) }
 
@@ -78,6 +89,18 @@ pub spec fn Switchboard.has_rung_out(self, destination: Text, by: Duration) -> B
   @rings_until.get(destination) is some(some(at)) and at <= by
 }
 
+// Whether a history has an invitation just if there has been one, at the time that `ring_for` ran
+// from.
+spec fn shows_invitation(history: [Entry], ring_for: TimeLimit?, rings_until: Duration??) -> Bool {
+  opaque
+  end = rings_until else return every entry in history { entry.event is not :invited }
+  (any entry in history { entry.event is :invited }) and every entry in history {
+    if entry.event is :invited {
+      end == if ring_for is some(limit) { entry.at + limit } else { none }
+    }
+  }
+}
+
 pub spec fn invitations(actions: [Action], destination: Str) -> Int {
   actions.count(action => action is :invite(invited) and invited == destination)
 }
@@ -94,6 +117,17 @@ pub fn Switchboard.status(self, destination: Str) -> Status? {
 
 pub fn Switchboard.was_invited(self, destination: Str) -> Bool {
   @status(destination) is some(status) and status is not :waiting and status is not :skipped
+}
+
+// Whether a destination's time to ring is up, even if it hasn't been canceled yet.
+pub fn Switchboard.is_overdue(self, destination: Str) -> Bool {
+  require @roster.branches.has(destination)
+  claim result == @has_rung_out(destination, by: @now)
+
+  branch = @roster.branches[destination]
+  branch.ring_for is some(limit)
+    and branch.history.first_where(entry => entry.event is :invited) is some(invitation)
+    and @now >= invitation.at + limit
 }
 
 // Whether somebody has been invited, and nobody is ringing any more.
@@ -135,6 +169,7 @@ pub fn Switchboard.add(edit self, destination: Str, ring_for: TimeLimit?) {
 
 pub fn Switchboard.record(edit self, destination: Str, take event: Event) {
   require @roster.branches.has(destination)
+  proved require event is not :invited
   claim moves_nobody(old self, self)
   claim @history(destination)
     == (old self).history(destination) + [Entry { at: @now, event: old event }]
@@ -145,6 +180,7 @@ pub fn Switchboard.record(edit self, destination: Str, take event: Event) {
 // Looks the destination up only once, however many events there are.
 pub fn Switchboard.record_all(edit self, destination: Str, events: [Event]) {
   require @roster.branches.has(destination)
+  proved require every event in events { event is not :invited }
   claim moves_nobody(old self, self)
 
   @roster.record_all(destination, events.map(event => Entry { at: @now, event }))
@@ -170,7 +206,7 @@ pub fn Switchboard.invite(edit self, destination: Str) -> Bool {
   @rings_until = proof_only(@rings_until.with_entry(destination, @time_up(destination)))
   @roster.set_status(destination, :ringing)
   @outbox.push(:invite(destination))
-  @record(destination, :invited)
+  @roster.record(destination, Entry { at: @now, event: :invited })
   true
 }
 
