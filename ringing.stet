@@ -110,6 +110,9 @@ pub unique type Call {
     }
   }
 
+  // Only those who have been invited have redirected, so a last resort that's waiting is no loop.
+  claim senders_were_invited(@board, @redirects)
+
   // Redirects never just go round in a circle, which would leave nothing to tell the caller.
   claim if @board.answer is none { all_lead_somewhere(@board, @redirects) }
 
@@ -334,7 +337,20 @@ pub fn Call.report(edit self, now: Duration, from: Str, report: Report) -> List<
   if not @board.was_invited(from) { fail NotInvited { destination: from } }
 
   @board.set_time(now)
+  prove @has_time(from, at: @board.now) == is_in_time
   @take_in(from, report)
+  spec heard = self
+  prove every resort: Text { heard.holds(resort) == (old self).holds(resort) }
+  prove if report is :redirected(targets) and (old @board).status(from) == :ringing and is_in_time {
+    @has_followed(from, targets, old self) and @remembers(from, targets, old self)
+  }
+
+  prove if report is :redirected(targets)
+      and (old @board).status(from) == :ringing
+      and any_is_waiting_last_resort(targets, old self) {
+    @board.status(from) == :refused(Refusal { reason: :no_answer })
+  }
+
   @catch_up()
   @board.take_actions()
 }
@@ -547,6 +563,12 @@ fn Call.redirect(edit self, from: Str, targets: [Text]) {
     return
   }
 
+  prove every resort: Text {
+    if @holds(resort) { not @redirects.leads(resort, from) }
+  } by {
+    forwarding.chain_has_first_step(@redirects, resort, from)
+  }
+
   loops = @redirects.loops(from, targets)
 
   // The sender chooses how many targets there are, and may have chosen its own name. So nothing
@@ -585,13 +607,13 @@ fn Call.redirect(edit self, from: Str, targets: [Text]) {
   prove every i, target in targets {
     is_loop = (old @redirects).leads(target, from)
     (forwards[i] is :looped) == is_loop
-      and (forwards[i] is :held) == ((old self).holds(target) and not is_loop)
+      and (forwards[i] is :held) == (old self).holds(target)
       and (forwards[i] is :invited | :already_invited)
         == (@board.was_invited(target) and not is_loop)
   }
 
   prove forwards.has(:looped) == any_loops(targets, from, old @redirects)
-  prove forwards.has(:held) == any_is_held(targets, from, old self)
+  prove forwards.has(:held) == any_is_held(targets, old self)
   prove (forwards.has(:invited) or forwards.has(:already_invited))
     == any_goes_on(targets, from, old self, @board)
   prove targets.is_empty() or forwards.has(forwards[0])
@@ -1025,7 +1047,7 @@ spec fn Call.cancels_just_the_overdue(self, before: Call, actions: [Action]) -> 
 // earlier redirects, is held or is over the limit, and the sender is refused if one is held or none
 // goes on.
 spec fn Call.has_followed(self, from: Str, targets: [Text], before: Call) -> Bool {
-  status: Status = if any_is_held(targets, from, before) {
+  status: Status = if any_is_held(targets, before) {
     :refused(Refusal { reason: :no_answer })
   } else if any_goes_on(targets, from, before, @board) {
     :redirected
@@ -1051,10 +1073,8 @@ spec fn any_goes_on(targets: [Text], from: Str, before: Call, board: Switchboard
   }
 }
 
-spec fn any_is_held(targets: [Text], from: Str, before: Call) -> Bool {
-  any target in targets {
-    before.holds(target) and not before.redirects.leads(target, from)
-  }
+spec fn any_is_held(targets: [Text], before: Call) -> Bool {
+  any target in targets { before.holds(target) }
 }
 
 spec fn any_is_waiting_last_resort(targets: [Text], call: Call) -> Bool {
@@ -1084,6 +1104,14 @@ spec fn Call.remembers(self, from: Str, targets: [Text], before: Call) -> Bool {
 
 spec fn Call.has_no_room_for(self, target: Str) -> Bool {
   @board.status(target) is none and @plan.max_unplanned is some(limit) and @unplanned >= limit
+}
+
+spec fn senders_were_invited(board: Switchboard, redirects: Redirects) -> Bool {
+  every sender: Text {
+    every target: Text {
+      if redirects.has(sender, target) { board.was_invited(sender) }
+    }
+  }
 }
 
 spec fn all_lead_somewhere(board: Switchboard, redirects: Redirects) -> Bool {

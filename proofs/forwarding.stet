@@ -20,6 +20,12 @@ pub proof fn leads_to_itself(redirects: Redirects, destination: Str) {
   claim redirects.leads(destination, destination)
 }
 
+pub proof fn chain_has_first_step(redirects: Redirects, from: Text, to: Str) {
+  claim if redirects.leads(from, to) and from != to {
+    any next: Text { redirects.has(from, next) }
+  }
+}
+
 pub proof fn one_step_back(redirects: Redirects, from: Text, next: Text, to: Str) {
   require redirects.has(from, next) and redirects.leads(next, to)
   claim redirects.leads(from, to)
