@@ -1,5 +1,5 @@
-import ringing { Acceptance, Action, Answer, Call, Event, Plan, Report, Target }
-import ./helpers { printed_events }
+import ringing { Acceptance, Action, Answer, Call, Event, NotInvited, Plan, Report, Target }
+import ./helpers { choosy_plan, picked_up, printed_events, start_plan }
 
 test "an empty session is left out of the log" {
   targets: List<Target> = [
@@ -39,4 +39,33 @@ test "a redirect or progress with nothing in it still reads whole" {
   expect "{Report.progress("ringing")}" == "reports ringing"
   expect "{Event.reported(:redirected([]))}" == "redirects to nobody"
   expect "{Event.reported(:progress(""))}" == "reports progress"
+}
+
+test "a destination can't forge a line in the log, and its name is handed over as it came" {
+  var call = start_plan(choosy_plan)
+  actions = call.report(1s, "desk", :redirected(["home\nboss"]))
+  expect actions == [:invite("home\nboss")]
+  expect "{actions[0]}" == `invite home\u{a}boss`
+}
+
+test "nor can its news" {
+  var call = start_plan(choosy_plan)
+  report = Report.progress("café\u{0}\u{2028}")
+  _ = call.report(1s, "desk", report)
+  expect call.branch("desk")?.history.last()?.event == :reported(report)
+  expect printed_events(call, "desk").last() == `reports café\u{0}\u{2028}`
+}
+
+test "nor can its session" {
+  var call = start_plan(choosy_plan)
+  answer = call.report(1s, "mobile", :accepted("a\rb"))[1]
+  expect answer == :answer(:accepted(picked_up("mobile", "a\rb")))
+  expect "{answer}" == `answer the caller: accepted by mobile on a\u{d}b`
+}
+
+test "nor can a stranger" {
+  var call = start_plan(choosy_plan)
+  expect call.report(1s, "x\u{1b}y", :accepted("")) fails NotInvited { destination: "x\u{1b}y" }
+  expect "{NotInvited { destination: "x\u{1b}y" }}"
+    == `a report came from x\u{1b}y, which wasn't invited`
 }
