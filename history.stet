@@ -2,6 +2,7 @@
 
 import ./messages { CancelCause, Report, with_session }
 import ./plans { TimeLimit }
+import ./printing { is_one_line }
 import ./refusals { Reason, Refusal }
 
 pub data Branch {
@@ -66,6 +67,8 @@ Status is Shown {
 
 Event is Shown {
   fn text(self) -> Text {
+    claim is_one_line(result)
+
     match self {
       :forwarded_from(sender) => "forwarded from {sender}"
       :last_resort(reason) => "last resort ({reason.name})"

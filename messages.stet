@@ -1,5 +1,6 @@
 // What a call is told, and what it asks its user to send.
 
+import ./printing { is_one_line }
 import ./refusals { Refusal }
 
 // What a destination says about its invitation.
@@ -36,6 +37,8 @@ pub type CancelCause = accepted_elsewhere | refused_elsewhere | timed_out | aban
 
 Report is Shown {
   fn text(self) -> Text {
+    claim is_one_line(result)
+
     match self {
       :progress(news) if news.is_empty() => "reports progress"
       :progress(news) => "reports {news}"
@@ -50,6 +53,8 @@ Report is Shown {
 
 Action is Shown {
   fn text(self) -> Text {
+    claim is_one_line(result)
+
     match self {
       :invite(destination) => "invite {destination}"
       :cancel(destination, cause) => "cancel {destination} ({cause})"
@@ -61,6 +66,8 @@ Action is Shown {
 
 Answer is Shown {
   fn text(self) -> Text {
+    claim is_one_line(result)
+
     match self {
       :accepted(winner) => "accepted by {winner}"
       :refused(by, refusal) => "refused by {by} ({refusal})"
@@ -72,7 +79,11 @@ Answer is Shown {
 }
 
 Acceptance is Shown {
-  fn text(self) -> Text { with_session(@destination, @session) }
+  fn text(self) -> Text {
+    claim is_one_line(result)
+
+    with_session(@destination, @session)
+  }
 }
 
 // A destination with only one session gives it no name, and then there's nothing to add.

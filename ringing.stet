@@ -22,6 +22,7 @@ import ./forwarding { Redirects, refusal_reason }
 import ./history
 import ./messages
 import ./plans { is_last_resort, is_target, search_deadline }
+import ./printing { is_one_line }
 import ./refusals
 import ./schedule { Schedule }
 import ./switchboard { Switchboard }
@@ -50,7 +51,11 @@ pub type Forward = history.Forward
 pub data NotInvited { destination: Text }
 
 NotInvited is Shown {
-  fn text(self) -> Text { "a report came from {@destination}, which wasn't invited" }
+  fn text(self) -> Text {
+    claim is_one_line(result)
+
+    "a report came from {@destination}, which wasn't invited"
+  }
 }
 
 // One invitation and all of its branches. It's unique because a copy would answer the caller again.

@@ -1,5 +1,18 @@
 import ringing { Acceptance, Action, Answer, Call, Event, NotInvited, Plan, Report, Target }
-import ./helpers { choosy_plan, picked_up, printed_events, start_plan }
+import ./helpers { busy, choosy_plan, picked_up, printed_events, start_plan }
+
+const hostile = "\u{0}\r\n\u{1b}\u{7f}\u{85}\u{2028}\u{2029} \\ é\u{202e}"
+
+// How a destination, a session or news should print.
+fn in_log(text: Str) -> Text {
+  text.char_list()
+    .map(char => {
+      code = Int(char)
+      is_kept = 32 <= code < 127 or 160 <= code < 8232 or code > 8233
+      if is_kept { "{char}" } else { `\u{` + code.to_radix(16) + `}` }
+    })
+    .join("")
+}
 
 test "an empty session is left out of the log" {
   targets: List<Target> = [
@@ -18,15 +31,17 @@ test "an empty session is left out of the log" {
     == ["invited", "canceled (accepted_elsewhere)", "accepts", "hung up"]
 }
 
-test "whatever names a session ends with it, or reads whole without it" (name: Text, drawn: Text) {
-  session = each("", " ", " on ", drawn)
+test "whatever names a session ends with it, or reads whole without it" (stem: Text, drawn: Text) {
+  name = each(stem, "{hostile}{stem}")
+  session = each("", " ", " on ", drawn, "{drawn}{hostile}")
   acceptance = Acceptance { destination: name, session }
-  ending = if session == "" { "" } else { " on {session}" }
-  expect "{acceptance}" == "{name}{ending}"
+  who = in_log(name)
+  ending = if session == "" { "" } else { " on {in_log(session)}" }
+  expect "{acceptance}" == "{who}{ending}"
   expect "{Report.accepted(session)}" == "accepts{ending}"
-  expect "{Answer.accepted(acceptance)}" == "accepted by {name}{ending}"
-  expect "{Action.answer(:accepted(acceptance))}" == "answer the caller: accepted by {name}{ending}"
-  expect "{Action.hang_up(acceptance)}" == "hang up {name}{ending}"
+  expect "{Answer.accepted(acceptance)}" == "accepted by {who}{ending}"
+  expect "{Action.answer(:accepted(acceptance))}" == "answer the caller: accepted by {who}{ending}"
+  expect "{Action.hang_up(acceptance)}" == "hang up {who}{ending}"
   expect "{Event.reported(:accepted(session))}" == "accepts{ending}"
   expect "{Event.won(session)}" == "won{ending}"
   expect "{Event.hung_up(session)}" == "hung up{ending}"
@@ -68,4 +83,26 @@ test "nor can a stranger" {
   expect call.report(1s, "x\u{1b}y", :accepted("")) fails NotInvited { destination: "x\u{1b}y" }
   expect "{NotInvited { destination: "x\u{1b}y" }}"
     == `a report came from x\u{1b}y, which wasn't invited`
+}
+
+test "every other destination, and all news, is escaped wherever it prints" (drawn: Text) {
+  text = each("x{drawn}", "{drawn}{hostile}{drawn}")
+  shown = in_log(text)
+  expect "{Report.progress(text)}" == "reports {shown}"
+  expect "{Report.redirected([text, "", text])}" == "redirects to {shown}, , {shown}"
+  expect "{Action.invite(text)}" == "invite {shown}"
+  expect "{Action.cancel(text, :timed_out)}" == "cancel {shown} (timed_out)"
+  expect "{Action.answer(:refused(text, busy))}" == "answer the caller: refused by {shown} (busy)"
+  expect "{Answer.refused_for_everyone(text, busy)}" == "refused for everyone by {shown} (busy)"
+  expect "{Event.forwarded_from(text)}" == "forwarded from {shown}"
+  expect "{Event.forwarded_to(text, :held)}" == "forward to {shown}: held"
+  expect "{Event.reported(:progress(text))}" == "reports {shown}"
+  expect "{NotInvited { destination: text }}" == "a report came from {shown}, which wasn't invited"
+}
+
+test "of all the characters there are, just controls and separators are escaped" {
+  for code in 0..=0x10_ffff {
+    char = Char.of(u32(code)) else continue
+    expect "{picked_up("{char}", "")}" == in_log("{char}")
+  }
 }
