@@ -22,6 +22,7 @@ Should `ring` be able to invite a last resort that's waiting? Its ticket says th
 16. A separate program that adds the package can be proved and released, with no claim dropped or weakened to get there.
 17. A redirect that names a waiting last resort ends its ringing sender as `no_answer`.
 18. A redirect whose sender's time has run out is never followed.
+19. Whatever a destination says, each report, action, answer, acceptance, event and `NotInvited` prints as one line.
 
 ## Other rules
 The owner has settled these, which SPEC.md leaves open.

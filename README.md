@@ -56,6 +56,7 @@ demo/main.stet has a whole loop to start from, and prints each branch's history.
 - **Catch `NotInvited`** when reports come from a network, and carry on with the call.
 - **Give each destination one spelling.** They're compared byte for byte.
 - **A session** is any text that tells apart two devices behind one destination, like SIP's To tag. Use `""` if there can only be one, and it's left out when printed, as in "accepted by desk".
+- **What you print stays on one line.** Where a report, action, answer, acceptance, event or `NotInvited` prints a destination, a session or news, each control character (U+0000 to U+001F, and U+007F to U+009F), U+2028 and U+2029 is escaped, as in `invite home\u{a}boss`. Nothing else is, not even a backslash. The values themselves stay byte for byte as they came, so take care if you print one yourself.
 - **If you can't deliver an invitation,** report that as a refusal, with `:unavailable` or `:failed`.
 - **If you don't trust the destinations,** set the plan's `max_unplanned`. It limits how many new destinations redirects may add, and by default there's no limit. Limit the length of names too, since each destination that a redirect reaches keeps a copy of the sender's.
 

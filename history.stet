@@ -2,7 +2,7 @@
 
 import ./messages { CancelCause, Report, with_session }
 import ./plans { TimeLimit }
-import ./printing { is_one_line }
+import ./printing { escaped, is_one_line }
 import ./refusals { Reason, Refusal }
 
 pub data Branch {
@@ -70,13 +70,13 @@ Event is Shown {
     claim is_one_line(result)
 
     match self {
-      :forwarded_from(sender) => "forwarded from {sender}"
+      :forwarded_from(sender) => "forwarded from {escaped(sender)}"
       :last_resort(reason) => "last resort ({reason.name})"
       :rung_on_request => "rung on request"
       :invited => "invited"
       :skipped => "skipped"
       :reported(report) => "{report}"
-      :forwarded_to(target, forward) => "forward to {target}: {forward}"
+      :forwarded_to(target, forward) => "forward to {escaped(target)}: {forward}"
       :canceled(cause) => "canceled ({cause})"
       :won(session) => with_session("won", session)
       :hung_up(session) => with_session("hung up", session)

@@ -1,6 +1,6 @@
 // What a call is told, and what it asks its user to send.
 
-import ./printing { is_one_line }
+import ./printing { escaped, is_one_line }
 import ./refusals { Refusal }
 
 // What a destination says about its invitation.
@@ -41,10 +41,10 @@ Report is Shown {
 
     match self {
       :progress(news) if news.is_empty() => "reports progress"
-      :progress(news) => "reports {news}"
+      :progress(news) => "reports {escaped(news)}"
       :accepted(session) => with_session("accepts", session)
       :redirected(targets) if targets.is_empty() => "redirects to nobody"
-      :redirected(targets) => "redirects to {targets.join(", ")}"
+      :redirected(targets) => "redirects to {escaped(targets.join(", "))}"
       :refused(refusal) => "refuses ({refusal})"
       :refused_for_everyone(refusal) => "refuses for everyone ({refusal})"
     }
@@ -56,8 +56,8 @@ Action is Shown {
     claim is_one_line(result)
 
     match self {
-      :invite(destination) => "invite {destination}"
-      :cancel(destination, cause) => "cancel {destination} ({cause})"
+      :invite(destination) => "invite {escaped(destination)}"
+      :cancel(destination, cause) => "cancel {escaped(destination)} ({cause})"
       :hang_up(loser) => "hang up {loser}"
       :answer(answer) => "answer the caller: {answer}"
     }
@@ -70,8 +70,8 @@ Answer is Shown {
 
     match self {
       :accepted(winner) => "accepted by {winner}"
-      :refused(by, refusal) => "refused by {by} ({refusal})"
-      :refused_for_everyone(by, refusal) => "refused for everyone by {by} ({refusal})"
+      :refused(by, refusal) => "refused by {escaped(by)} ({refusal})"
+      :refused_for_everyone(by, refusal) => "refused for everyone by {escaped(by)} ({refusal})"
       :nobody_invited => "nobody was invited"
       :abandoned => "abandoned"
     }
@@ -82,11 +82,13 @@ Acceptance is Shown {
   fn text(self) -> Text {
     claim is_one_line(result)
 
-    with_session(@destination, @session)
+    with_session(escaped(@destination), @session)
   }
 }
 
 // A destination with only one session gives it no name, and then there's nothing to add.
 pub fn with_session(phrase: Str, session: Str) -> Text {
-  if session.is_empty() { phrase } else { "{phrase} on {session}" }
+  claim if is_one_line(phrase) { is_one_line(result) }
+
+  if session.is_empty() { phrase } else { "{phrase} on {escaped(session)}" }
 }

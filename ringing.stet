@@ -22,7 +22,7 @@ import ./forwarding { Redirects, refusal_reason }
 import ./history
 import ./messages
 import ./plans { is_last_resort, is_target, search_deadline }
-import ./printing { is_one_line }
+import ./printing { escaped, is_one_line }
 import ./refusals
 import ./schedule { Schedule }
 import ./switchboard { Switchboard }
@@ -54,7 +54,7 @@ NotInvited is Shown {
   fn text(self) -> Text {
     claim is_one_line(result)
 
-    "a report came from {@destination}, which wasn't invited"
+    "a report came from {escaped(@destination)}, which wasn't invited"
   }
 }
 
