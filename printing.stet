@@ -1,9 +1,18 @@
 // Keeps what a destination says from starting a new line in a log.
 
-// Whether this is text with no control character, and no line or paragraph separator.
+// Whether UTF-8 text has no control character, and no line or paragraph separator. It goes by
+// bytes, which the prover follows through joined strings far more easily than characters.
 pub spec fn is_one_line(text: [u8]) -> Bool {
-  is_utf8(text)
-    and every code in utf8_chars(text) { code is not (0..=0x1f | 0x7f..=0x9f | 0x2028 | 0x2029) }
+  every at, byte in text {
+    match byte {
+      0..=0x1f | 0x7f => false
+      // U+0080 to U+009F.
+      0xc2 => at + 1 < text.size and text[at + 1] >= 0xa0
+      // U+2028 and U+2029.
+      0xe2 => at + 2 < text.size and not (text[at + 1] == 0x80 and text[at + 2] is 0xa8 | 0xa9)
+      else => true
+    }
+  }
 }
 
 // Writes each of those characters as `\u{…}`, and leaves all the others alone, even a backslash.
