@@ -1,8 +1,5 @@
 # Notes
 
-## Open question
-Should `ring` be able to invite a last resort that's waiting? Its ticket says that it invites a destination at once, and doesn't mention rule 13, which keeps voicemail from taking calls from people. For now the request leaves no trace, and the last resort waits for its turn.
-
 ## Rules that must always hold
 1. The caller gets exactly one final answer.
 2. Every acceptance but the winner's is hung up, and the winner's never is.
@@ -16,7 +13,7 @@ Should `ring` be able to invite a last resort that's waiting? Its ticket says th
 10. `next_due()` is none only once there's an answer, and is never past the deadline.
 11. Every loop among the redirects that count is found, and nothing else is taken for one.
 12. Redirects never add more destinations than `max_unplanned`.
-13. A last resort is invited only when nobody else is ringing and no stage can still start, and never by a redirect.
+13. A last resort is invited only when nobody else is ringing and no stage can still start, and never by a redirect or by `ring`.
 14. Before the deadline, the caller never gets an ordinary refusal, or `nobody_invited`, while an untried last resort covers the reason.
 15. Ringing one more destination never cancels anyone whom advancing to that time wouldn't have.
 16. A separate program that adds the package can be proved and released, with no claim dropped or weakened to get there.
