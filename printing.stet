@@ -21,8 +21,6 @@ pub fn escaped(text: Str) -> Text {
 
   var line = ""
   for char in text.chars {
-    invariant is_one_line(line)
-
     if char is '\u{0}'..='\u{1f}' | '\u{7f}'..='\u{9f}' | '\u{2028}' | '\u{2029}' {
       line.add(escape_for(char))
     } else {

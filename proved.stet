@@ -2,6 +2,7 @@
 // only here for its proofs.
 
 import ./ringing { Acceptance, Action, Call, CancelCause, Plan, Report, TimeLimit }
+import ./switchboard { cancellations, invitations }
 
 pub type Input =
   | advance(Duration)
@@ -67,6 +68,11 @@ pub fn whole_call(plan: Plan, inputs: [Input]) -> Transcript {
 
     waited_until = max(waited_until, due)
     sent += call.advance(due)
+  }
+
+  // The switchboard's own counts are of these actions. Without this step the proof is unsteady.
+  prove every destination: Text {
+    cancellations(sent, destination) <= invitations(sent, destination) <= 1
   }
 
   Transcript { sent, accepted, waited_until }

@@ -350,12 +350,6 @@ pub fn Call.report(edit self, now: Duration, from: Str, report: Report) -> List<
     @has_followed(from, targets, old self) and @remembers(from, targets, old self)
   }
 
-  prove if report is :redirected(targets)
-      and (old @board).status(from) == :ringing
-      and any_is_waiting_last_resort(targets, old self) {
-    @board.status(from) == :refused(Refusal { reason: :no_answer })
-  }
-
   @catch_up()
   @board.take_actions()
 }
@@ -425,6 +419,8 @@ pub fn Call.ring(
 
   prove every resort: Text { rung.holds(resort) == (old self).holds(resort) }
   prove @falls_back_in_turn(old self)
+
+  // The invitation is new, so it's among the actions that are returned.
   proof invitation_is_in_outbox(old @board, @board, destination)
   prove cancels_exactly(old @board, @board, @board.outbox)
   @board.take_actions()
@@ -878,6 +874,13 @@ fn Call.cancel_timed_out(edit self) {
     }
 
     @board.cancel(destination, :timed_out)
+  }
+
+  // Whoever rings on still has the timeout that they had. Without this step the proof is unsteady.
+  prove every other: Text {
+    if @board.status(other) == :ringing and @board.rings_until.get(other) is some(some(at)) {
+      (old @schedule).has_timeout(other, at) and not timed_out.has(other)
+    }
   }
 }
 

@@ -150,7 +150,7 @@ pub spec fn Schedule.times_everyone(self, board: Switchboard) -> Bool {
   }
 }
 
-spec fn Schedule.has_timeout(self, destination: Str, at: Duration) -> Bool {
+pub spec fn Schedule.has_timeout(self, destination: Str, at: Duration) -> Bool {
   @timeouts.items().has(Timeout { at, destination })
 }
 

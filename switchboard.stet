@@ -137,6 +137,8 @@ pub fn Switchboard.has_fallen_silent(self) -> Bool {
   }
 
   spec first = @roster.branches.values().first_where(branch => branch.status is not :waiting)
+
+  // This names a destination for the `any`.
   prove if first is some(branch) { @status(branch.destination) == branch.status }
   @roster.ringing == 0 and @roster.waiting < @roster.branches.size
 }
@@ -145,6 +147,8 @@ pub fn Switchboard.is_ringing(self) -> Bool {
   claim result == any destination: Text { @status(destination) == :ringing }
 
   spec first = @roster.branches.values().first_where(branch => branch.status is :ringing)
+
+  // This names a destination for the `any`.
   prove if first is some(branch) { @status(branch.destination) == :ringing }
   @roster.ringing > 0
 }
