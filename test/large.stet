@@ -14,6 +14,7 @@ fn main() {
   a_long_chain_loops()
   tasks.isolated(limits: limits, () => last_resorts_are_tried_in_turn())
   tasks.isolated(limits: limits, () => everyone_is_rung_on_request())
+  tasks.isolated(limits: limits, () => everyone_redirects_to_voicemail())
 
   // A loop may be short, and a destination may lead to few others. Then a redirect should be quick,
   // however many others came before it.
@@ -90,6 +91,25 @@ fn last_resorts_are_tried_in_turn() {
   }
 
   check_answer(call, "desk 0", :no_answer)
+}
+
+// Half of them name a colleague and the plan's voicemail, and half name their own, too late.
+fn everyone_redirects_to_voicemail() {
+  targets = List.filled_by(size, n => Target { destination: "{n}", ring_for: (n + 1) * 2s })
+  voicemail = LastResort { destination: "voicemail", covers: [:no_answer] }
+  var call = Call.new(Plan { targets, last_resorts: [voicemail], give_up_after: size * 3s })
+  var actions = call.advance(0s)
+  for n in 0..size by 2 {
+    actions += call.report(n * 2s, "{n}", :redirected(["{n + 1}", "voicemail"]))
+    actions += call.report((n + 2) * 2s, "{n + 1}", :redirected(["carrier"]))
+  }
+
+  if actions[size..] != [:invite("voicemail")] {
+    panic("more was sent than voicemail's invitation")
+  }
+
+  _ = call.advance(size * 3s)
+  check_answer(call, "0", :no_answer)
 }
 
 fn a_long_chain_loops() {

@@ -1,7 +1,7 @@
 // Sends a call the costliest redirects that a destination can, once the plan sets `max_unplanned`.
 // They come to about a megabyte, so they should take little time and memory.
 
-import ringing { Call, Plan, Target }
+import ringing { Action, Call, Plan, Target }
 import tasks
 
 const limits = tasks.Limits { cpu: :total(2s), memory: 256 << 20 }
@@ -16,6 +16,13 @@ fn main() {
   for targets in [made_up] + repeats {
     tasks.isolated(limits: limits, () => redirect_from_long_name(targets))
   }
+
+  tasks.isolated(limits: limits, () => print_long_name())
+}
+
+fn print_long_name() {
+  printed = "{Action.invite("\n".repeat(name_size))}"
+  if printed != "invite " + `\u{a}`.repeat(name_size) { panic("the name wasn't escaped") }
 }
 
 // The phone redirects to a name that it made up, and that destination redirects to the targets. By
