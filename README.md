@@ -148,7 +148,7 @@ fn send(actions: [Action]) {
 A call with 100,000 branches, last resorts or requests to `ring` takes well under a second in all. The slow case is a redirect where many earlier ones lead to its sender, and many lead on from its target, as when one huge team forwards both to itself and to another. 1,000 of those take 0.04 s, and 10,000 take about five seconds.
 
 ## What's proved
-These hold for any plan, any requests to `ring` and any reports from invited destinations, in any order and at any times. The claims are in proved.stet and ringing.stet, and on the type in switchboard.stet.
+These hold for any plan, any requests to `ring` and any reports from invited destinations, in any order and at any times. The claims are in proved.stet and ringing.stet, on the type in switchboard.stet, and for printing in messages.stet and history.stet.
 
 The *cutoff* is the deadline, or `fall_back_after` if that applies and the call hasn't fallen back yet. A target that's waiting is *too late* once the call has fallen back. Before that, it's too late if its stage is due at or after the cutoff and can't move up. Stages can't move up with `keep_delays`, or until somebody has been invited.
 
@@ -179,20 +179,28 @@ The *cutoff* is the deadline, or `fall_back_after` if that applies and the call 
 - Before the cutoff, it invites the destination and leaves it ringing, unless that one has been invited before or is a last resort, or the caller has an answer. A request that's turned down adds no branch.
 - It uses up none of `max_unplanned`. At or after the deadline, it leaves the caller with an answer.
 
-**Redirects** that come before the cutoff, from a destination that's ringing
+**Redirects** from a destination that's ringing
+- One that names a waiting last resort ends its sender as refused (`no_answer`), whatever else it names.
+- One that comes at or after the cutoff, or the end of its sender's `ring_for`, isn't followed. Its sender ends as refused (`no_answer`), with no cancellation. That `ring_for` runs from the invitation in the sender's history.
+
+**Redirects that come in time,** which is before both of those, from a destination that's ringing
 - A destination that the redirect names is a loop just if it's the sender, or earlier redirects lead from it back to the sender. Forwards that were `held` or `over_limit` don't count, even if their destination has been invited since.
 - Every other destination that it names is invited, unless it has been already, is a last resort, or is over `max_unplanned`. That the limit isn't reached too soon is only tested.
-- If all that it names are held, loops or over the limit, the sender ends with a refusal: `no_answer` if one is held, or else `forwarding_loop` if one loops, or else `forwarding_limit`. If it names nobody, that's `not_found`.
-- Otherwise the sender ends as `redirected`. That doesn't prove that anybody carries on for it, since a destination that has already refused or timed out counts too (see REVIEWS.md).
+- If all that it names are loops or over the limit, the sender ends with a refusal: `forwarding_loop` if one loops, or else `forwarding_limit`. If it names nobody, that's `not_found`.
+- Otherwise, unless one is held, the sender ends as `redirected`. That doesn't prove that anybody carries on for it, since a destination that has already refused or timed out counts too.
+
+**Printing**
+- Every report, action, answer, acceptance, event and `NotInvited` prints as one line, with no control character, U+2028 or U+2029 in it.
 
 Every method ends, and no lookup in the package's code can fail. Overflow of its counts is checked at run time, and the proofs are about calls that return.
 
 ## What's only tested
 - That each stage invites its targets, neither early nor late, that a report times out the branches that are overdue, that `next_due()` names those times, and which `ring_for` each branch gets.
 - That a plan that has no targets, or begins too late, is due at 0s.
-- That last resorts are tried in the plan's order, what they cover by default, and that a redirect at or after the cutoff counts as `no_answer`.
+- That last resorts are tried in the plan's order, and what they cover by default.
 - That a request to `ring` that's turned down leaves no other trace.
-- How reports, actions, answers and events print.
+- The words that reports, actions, answers and events print, how an escape is written, and that no other character is escaped.
+- That a separate program that adds the package can be proved and released. slow/release.sh tries five, including the examples above, and takes several minutes.
 - That redirects get no extra room under `max_unplanned` from a repeat in the plan, or from a `ring` that adds no branch.
 - Time and memory, in wide calls and with hostile redirects.
 - The entries in a history other than reports, the `hung_up` status, and the order of branches and of the actions before the answer.
