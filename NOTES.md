@@ -62,7 +62,7 @@ These are the finer points of last resorts.
 - The reason for falling back is fixed when the search ends. What the last resorts say can change the caller's answer, but not which of them are tried.
 - A redirect to a last resort that's waiting is held, even if that one doesn't cover the reason, and doesn't count toward loops. One to a last resort that has been invited is like any other.
 - The sender of a held forward has a refusal that ranks and ties like any other. Its other forwards are still recorded, and count toward loops.
-- Once the call has fallen back, no stage starts, and every redirect is followed until the deadline. It can invite a target whose stage never started.
+- Once the call has fallen back, no stage starts, and a redirect is followed until the deadline or the end of its sender's `ring_for`. It can invite a target whose stage never started.
 - Last resorts are `waiting` from the start, are skipped if the call ends without them, and don't count toward `max_unplanned`.
 
 These are the finer points of `ring`.

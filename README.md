@@ -110,7 +110,7 @@ fn send(actions: [Action]) {
 
 **Falling back.** The last resorts are invited one at a time, in order, whenever nobody is ringing before the deadline. If none is left, the caller gets the most useful refusal from all the branches. The first acceptance still wins, even from somebody who was canceled to make way. A refusal for everyone, or the caller's leaving, still ends the call at once.
 
-**A redirect never invites a last resort.** One that's waiting is recorded as `held`, and the sender ends at once as refused (`no_answer`), whatever becomes of the redirect's other destinations, which are invited as usual. A last resort's own redirects are followed until the deadline, and can invite a target whose stage never started.
+**A redirect never invites a last resort.** One that's waiting is recorded as `held`, and the sender ends at once as refused (`no_answer`), whatever becomes of the redirect's other destinations, which are invited as usual. A last resort's own redirects are followed until the deadline or the end of its `ring_for`, and can invite a target whose stage never started.
 
 ## Ringing one more destination
 A sleeping phone may wake a few seconds into a call, and only then give you its address. `ring` invites it at once, though neither the plan nor a redirect has named it.
