@@ -1,5 +1,5 @@
 import ringing { Call, NotInvited, Plan, Target }
-import ./helpers { history_of, picked_up, ring_all }
+import ./helpers { history_of, picked_up, ring_all, statuses_of }
 
 test "each destination is invited once, even if the plan repeats it" {
   targets = ["desk", "phone", "desk"].map(destination => Target { destination })
@@ -24,7 +24,7 @@ test "an acceptance that crosses its cancellation is hung up, each time that it'
   var call = ring_all(["desk", "phone"])
   _ = call.report(2s, "phone", :accepted("1"))
   expect call.report(3s, "desk", :accepted("1")) == [:hang_up(picked_up("desk"))]
-  expect call.branches().map(branch => branch.status) == [:hung_up, :won]
+  expect statuses_of(call) == [:hung_up, :won]
   expect history_of(call, "desk") == [
     (0s, :invited),
     (2s, :canceled(:accepted_elsewhere)),

@@ -1,15 +1,9 @@
 // Calls whose search is cut short by `fall_back_after`.
 
-import ringing { Call, LastResort, Plan, Refusal, Target }
+import ringing { Call, LastResort, Plan, Refusal }
 import ./helpers {
-  declined, history_of, picked_up, printed_events, service, start_plan, voicemail_plan,
-}
-
-const no_answer = Refusal { reason: :no_answer }
-
-fn with_team(delay: ringing.Delay, keep_delays: Bool) -> Plan {
-  targets = voicemail_plan.targets + [Target { destination: "team", delay }]
-  Plan { ..voicemail_plan, targets, keep_delays }
+  declined, history_of, no_answer, picked_up, plan_with_team, printed_events, service, start_plan,
+  voicemail_plan,
 }
 
 // Returns a call in which nobody has said a word, and voicemail was invited at 30s.
@@ -47,7 +41,7 @@ test "somebody who was canceled to make way can still refuse for everyone" {
 }
 
 test "the search doesn't wait for a stage that's too late, but a last resort can redirect to it" {
-  var call = start_plan(with_team(each(30s, 40s), keep_delays: true))
+  var call = start_plan(plan_with_team(each(30s, 40s), keep_delays: true))
   expect call.report(1s, "desk", :refused(Refusal { reason: :not_found })) == []
   expect call.report(2s, "mobile", :refused(declined)) == [:invite("voicemail")]
   expect call.fallback_reason() == :declined and call.branch("team")?.status == :waiting
@@ -56,7 +50,7 @@ test "the search doesn't wait for a stage that's too late, but a last resort can
 }
 
 test "no stage starts once the search has ended, even if it's overdue or could move up" {
-  var call = start_plan(with_team(each(20s, 30s, 40s), keep_delays: each(true, false)))
+  var call = start_plan(plan_with_team(each(20s, 30s, 40s), keep_delays: each(true, false)))
   expect call.advance(30s)
     == [:cancel("desk", :timed_out), :cancel("mobile", :timed_out), :invite("voicemail")]
   expect call.next_due() == 60s and call.advance(45s) == []

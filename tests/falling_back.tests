@@ -1,9 +1,10 @@
 // Calls whose search comes to nothing, and that go on to their last resorts.
 
-import ringing { Call, LastResort, Plan, Reason, Refusal, Target }
-import ./helpers { busy, declined, printed_events, service, start_plan, voicemail, voicemail_plan }
-
-const unavailable = Refusal { reason: :unavailable }
+import ringing { Call, LastResort, Plan, Reason, Refusal }
+import ./helpers {
+  busy, declined, destinations_of, no_answer, plan_with_team, printed_events, service, start_plan,
+  unavailable, voicemail, voicemail_plan,
+}
 
 // Returns a call whose desk and mobile have both refused as busy, by 2s.
 fn both_busy(take plan: Plan = voicemail_plan) -> Call {
@@ -62,7 +63,7 @@ test "no last resort is invited at the deadline" {
   expect call.advance(60s) == [
     :cancel("desk", :timed_out),
     :cancel("mobile", :timed_out),
-    :answer(:refused("desk", Refusal { reason: :no_answer })),
+    :answer(:refused("desk", no_answer)),
   ]
   expect call.fallback_reason() is none
 }
@@ -79,8 +80,7 @@ test "a last resort's redirect is followed, and the next one waits for it" {
   expect call.next_due() == 15s
   expect call.advance(15s) == [:cancel("night", :timed_out), :invite("voicemail")]
   expect call.advance(60s) == [:cancel("voicemail", :timed_out), :answer(:refused("desk", busy))]
-  expect call.branches().map(branch => branch.destination)
-    == ["desk", "mobile", "service", "voicemail", "night"]
+  expect destinations_of(call) == ["desk", "mobile", "service", "voicemail", "night"]
 }
 
 test "a forward that was held is no part of a loop" {
@@ -100,8 +100,7 @@ test "a last resort that's listed twice goes by its first entry" {
 }
 
 test "a stage that can still start comes before any last resort" {
-  targets = voicemail_plan.targets + [Target { destination: "team", delay: 20s }]
-  var call = start_plan(Plan { ..voicemail_plan, targets, keep_delays: true })
+  var call = start_plan(plan_with_team(20s, keep_delays: true))
   _ = call.report(1s, "desk", :refused(busy))
   expect call.report(2s, "mobile", :refused(busy)) == [] and call.next_due() == 20s
   expect call.advance(20s) == [:invite("team")]

@@ -1,7 +1,9 @@
-import ringing { Acceptance, Call, Event, LastResort, Plan, Reason, Refusal, Target }
+import ringing { Acceptance, Call, Event, LastResort, Plan, Reason, Refusal, Status, Target }
 
 pub const busy = Refusal { reason: :busy }
 pub const declined = Refusal { reason: :declined }
+pub const looped = Refusal { reason: :forwarding_loop }
+pub const no_answer = Refusal { reason: :no_answer }
 pub const unavailable = Refusal { reason: :unavailable }
 
 pub const most_useful_first: List<Reason> = [
@@ -26,6 +28,12 @@ pub const voicemail_plan = Plan {
   last_resorts: [service, voicemail],
   fall_back_after: 30s,
   give_up_after: 60s,
+}
+
+// Returns `voicemail_plan` with one more stage.
+pub fn plan_with_team(delay: ringing.Delay, keep_delays: Bool) -> Plan {
+  targets = voicemail_plan.targets + [Target { destination: "team", delay }]
+  Plan { ..voicemail_plan, targets, keep_delays }
 }
 
 // Its voicemail doesn't cover `unavailable`, so it matters how each branch ends.
@@ -53,6 +61,12 @@ pub fn ring_all(destinations: [Str]) -> Call {
 pub fn picked_up(destination: Str, session: Str = "1") -> Acceptance {
   Acceptance { destination, session }
 }
+
+pub fn destinations_of(call: Call) -> List<Text> {
+  call.branches().map(branch => branch.destination)
+}
+
+pub fn statuses_of(call: Call) -> List<Status> { call.branches().map(branch => branch.status) }
 
 pub fn history_of(call: Call, destination: Str) -> List<(Duration, Event)> {
   branch = call.branch(destination) else panic("there's no such branch")

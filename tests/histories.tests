@@ -1,5 +1,5 @@
-import ringing { Call, Plan, Refusal, Report, Target }
-import ./helpers { busy, declined, history_of, ring_all, start }
+import ringing { Plan, Report, Target }
+import ./helpers { busy, declined, history_of, ring_all, start, start_plan, statuses_of }
 
 const ordinary_reports: List<Report> = [:progress("ringing"), :redirected(["home"]), :refused(busy)]
 
@@ -8,7 +8,7 @@ test "a report is recorded after its branch has ended, and changes nothing" {
   _ = call.report(1s, "desk", :refused(declined))
   late = each(ordinary_reports)
   expect call.report(2s, "desk", late) == []
-  expect call.branches().map(branch => branch.status) == [:refused(declined), :ringing]
+  expect statuses_of(call) == [:refused(declined), :ringing]
   expect history_of(call, "desk")
     == [(0s, :invited), (1s, :reported(:refused(declined))), (2s, :reported(late))]
 }
@@ -18,15 +18,14 @@ test "a report is recorded after the final answer, and changes nothing" {
   _ = call.report(1s, "phone", :accepted("1"))
   late = each(ordinary_reports + [:refused_for_everyone(busy)])
   expect call.report(2s, "desk", late) == []
-  expect call.branches().map(branch => branch.status) == [:canceled(:accepted_elsewhere), :won]
+  expect statuses_of(call) == [:canceled(:accepted_elsewhere), :won]
   expect history_of(call, "desk")
     == [(0s, :invited), (1s, :canceled(:accepted_elsewhere)), (2s, :reported(late))]
 }
 
 test "a sender's history says what became of each destination that it named" {
   targets = ["desk", "phone"].map(destination => Target { destination })
-  var call = Call.new(Plan { targets, give_up_after: 1m, max_unplanned: 1 })
-  _ = call.advance(0s)
+  var call = start_plan(Plan { targets, give_up_after: 1m, max_unplanned: 1 })
   redirect = Report.redirected(["home", "car", "phone", "desk"])
   _ = call.report(1s, "desk", redirect)
   expect history_of(call, "desk") == [
@@ -44,8 +43,7 @@ test "a destination that refuses for everyone ends as refused, even if it had ti
   var call = start([Target { destination: "desk", ring_for: 5s }, Target { destination: "phone" }])
   _ = call.advance(each(4s, 5s))
   _ = call.report(5s, "desk", :refused_for_everyone(declined))
-  expect call.branches().map(branch => branch.status)
-    == [:refused(declined), :canceled(:refused_elsewhere)]
+  expect statuses_of(call) == [:refused(declined), :canceled(:refused_elsewhere)]
 }
 
 test "the histories say when the caller left" {

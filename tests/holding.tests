@@ -1,9 +1,10 @@
 // Last resorts that are waiting their turn, and redirects to them.
 
-import ringing { Call, LastResort, Plan, Refusal, Target }
-import ./helpers { choosy_plan, picked_up, printed_events, start_plan, unavailable, voicemail_plan }
-
-const no_answer = Refusal { reason: :no_answer }
+import ringing { LastResort, Plan, Refusal, Target }
+import ./helpers {
+  choosy_plan, looped, no_answer, picked_up, printed_events, start_plan, statuses_of, unavailable,
+  voicemail_plan,
+}
 
 test "a desk that forwards to voicemail doesn't cut off the mobile" {
   var call = start_plan(voicemail_plan)
@@ -12,8 +13,7 @@ test "a desk that forwards to voicemail doesn't cut off the mobile" {
   expect printed_events(call, "desk").last() == "forward to voicemail: held"
   expect call.report(2s, "voicemail", :accepted("")) fails ringing.NotInvited { .. }
   expect call.report(8s, "mobile", :accepted("")) == [:answer(:accepted(picked_up("mobile", "")))]
-  expect call.branches().map(branch => branch.status)
-    == [:refused(no_answer), :won, :skipped, :skipped]
+  expect statuses_of(call) == [:refused(no_answer), :won, :skipped, :skipped]
 }
 
 test "a held forward outranks a loop, the limit and a destination that carries on" {
@@ -45,7 +45,7 @@ test "it gets voicemail if the mobile redirects back, which is still a loop" {
   _ = call.report(1s, "desk", :redirected(["mobile", "voicemail"]))
   expect call.report(2s, "mobile", :redirected(["desk"])) == [:invite("voicemail")]
   expect call.fallback_reason() == :no_answer
-  expect call.branch("mobile")?.status == :refused(Refusal { reason: :forwarding_loop })
+  expect call.branch("mobile")?.status == :refused(looped)
 }
 
 test "the rest of a redirect that's held is invited, and its sender's refusal ranks as usual" {

@@ -1,11 +1,9 @@
 // Redirects that come once their sender's `ring_for` is up, and before the `advance` that says so.
 
-import ringing { Refusal }
+import ringing { Report }
 import ./helpers {
-  busy, choosy_plan, picked_up, printed_events, start_plan, unavailable, voicemail_plan,
+  busy, choosy_plan, no_answer, picked_up, printed_events, start_plan, unavailable, voicemail_plan,
 }
-
-const no_answer = Refusal { reason: :no_answer }
 
 test "a phone's own voicemail doesn't get past ring_for" {
   var call = start_plan(choosy_plan)
@@ -30,7 +28,7 @@ test "a late acceptance still wins" {
 test "a late refusal keeps its reason, and a late redirect counts as no answer" {
   var call = start_plan(choosy_plan)
   _ = call.report(1s, "desk", :refused(unavailable))
-  report: ringing.Report = each(:refused(busy), :redirected(["carrier"]), :redirected([]))
+  report: Report = each(:refused(busy), :redirected(["carrier"]), :redirected([]))
   expect call.report(16s, "mobile", report) == [:invite("voicemail")]
   expect call.fallback_reason() == if report is :refused(_) { :busy } else { :no_answer }
 }

@@ -1,4 +1,4 @@
-import ringing { Acceptance, Action, Answer, Call, Event, NotInvited, Plan, Report, Target }
+import ringing { Acceptance, Action, Answer, Event, NotInvited, Plan, Report, Target }
 import ./helpers { busy, choosy_plan, picked_up, printed_events, start_plan }
 
 const hostile = "\u{0}\r\n\u{1b}\u{7f}\u{85}\u{2028}\u{2029} \\ é\u{202e}"
@@ -20,8 +20,7 @@ test "an empty session is left out of the log" {
     Target { destination: "team", delay: 60s },
     Target { destination: "phone" },
   ]
-  var call = Call.new(Plan { targets, give_up_after: 45s, keep_delays: true })
-  _ = call.advance(0s)
+  var call = start_plan(Plan { targets, give_up_after: 45s, keep_delays: true })
   var actions = call.report(1s, "desk", :accepted(""))
   actions += call.report(2s, "phone", :accepted(""))
   expect actions.map(action => "{action}")

@@ -1,11 +1,9 @@
-import ringing { Call, Plan, Refusal, Target }
-import ./helpers { busy, declined, history_of, ring_all, start }
-
-const looped = Refusal { reason: :forwarding_loop }
+import ringing { Plan, Refusal, Report, Target }
+import ./helpers { busy, declined, history_of, looped, no_answer, ring_all, start, start_plan }
 
 test "a redirect invites only those who haven't been invited" {
   var call = ring_all(["desk", "phone"])
-  redirect = ringing.Report.redirected(["home", "phone", "home"])
+  redirect = Report.redirected(["home", "phone", "home"])
   expect call.report(1s, "desk", redirect) == [:invite("home")]
   expect call.branch("desk")?.status == :redirected
   expect history_of(call, "desk") == [
@@ -89,8 +87,7 @@ test "a redirect isn't followed after its branch has timed out" {
 
 test "a redirect at the deadline counts as no answer" {
   var call = ring_all(["desk"])
-  expect call.report(1m, "desk", :redirected(["home"]))
-    == [:answer(:refused("desk", Refusal { reason: :no_answer }))]
+  expect call.report(1m, "desk", :redirected(["home"])) == [:answer(:refused("desk", no_answer))]
 }
 
 test "a plan can limit the destinations that redirects add" {
@@ -98,8 +95,7 @@ test "a plan can limit the destinations that redirects add" {
     Target { destination: "desk" },
     Target { destination: "phone", delay: 30s },
   ]
-  var call = Call.new(Plan { targets, give_up_after: 1m, max_unplanned: 1 })
-  _ = call.advance(0s)
+  var call = start_plan(Plan { targets, give_up_after: 1m, max_unplanned: 1 })
   expect call.report(1s, "desk", :redirected(["a", "b"])) == [:invite("a")]
   expect call.report(2s, "a", :redirected(["phone"])) == [:invite("phone")]
   _ = call.report(3s, "phone", :redirected(["c"]))

@@ -1,5 +1,5 @@
 import ringing { Call, Plan, Reason, Refusal }
-import ./helpers { busy, declined, most_useful_first, picked_up, ring_all }
+import ./helpers { busy, declined, most_useful_first, picked_up, ring_all, statuses_of }
 
 test "an ordinary refusal leaves the others ringing" {
   var call = ring_all(["desk", "phone"])
@@ -21,7 +21,7 @@ test "no refusal undoes an acceptance" {
   from = each("desk", "phone")
   expect call.report(2s, from, each(:refused(busy), :refused_for_everyone(busy))) == []
   expect call.answer() == :accepted(picked_up("desk"))
-  expect call.branches().map(branch => branch.status) == [:won, :canceled(:accepted_elsewhere)]
+  expect statuses_of(call) == [:won, :canceled(:accepted_elsewhere)]
 }
 
 test "the caller hears the more useful of any two refusals, whichever came first" {

@@ -1,7 +1,10 @@
 // Ringing one more destination while the call runs.
 
-import ringing { Call, LastResort, Plan, Refusal, Target }
-import ./helpers { busy, declined, history_of, picked_up, printed_events, start_plan, voicemail }
+import ringing { Call, LastResort, Plan, Target }
+import ./helpers {
+  busy, declined, destinations_of, history_of, no_answer, picked_up, printed_events, start_plan,
+  voicemail,
+}
 
 const desk = Target { destination: "desk", ring_for: 15s }
 const team = Target { destination: "team", delay: 20s, ring_for: 8s }
@@ -13,15 +16,13 @@ const plan = Plan {
   give_up_after: 60s,
 }
 
-fn destinations(call: Call) -> List<Text> { call.branches().map(branch => branch.destination) }
-
 test "a phone that wakes late is rung at once, and can win" {
   var call = start_plan(plan)
   expect call.ring(3s, "mobile") == [:invite("mobile")] and call.next_due() == 15s
   expect call.report(5s, "mobile", :accepted(""))
     == [:cancel("desk", :accepted_elsewhere), :answer(:accepted(picked_up("mobile", "")))]
   expect printed_events(call, "mobile") == ["rung on request", "invited", "accepts", "won"]
-  expect destinations(call) == ["desk", "team", "voicemail", "mobile"]
+  expect destinations_of(call) == ["desk", "team", "voicemail", "mobile"]
 }
 
 test "a destination that's rung on request times out by itself" {
@@ -45,7 +46,7 @@ test "a target that's rung early keeps its place and the plan's ring_for" {
   expect call.ring(2s, "team", ring_for: 1s) == [:invite("team")] and call.next_due() == 10s
   _ = call.report(4s, "team", :accepted(""))
   expect call.answer() == :accepted(picked_up("team", ""))
-  expect destinations(call) == ["desk", "team", "voicemail"]
+  expect destinations_of(call) == ["desk", "team", "voicemail"]
 }
 
 test "a target that the plan gives no ring_for gets none from a request" {
@@ -107,8 +108,8 @@ test "a request buys no time past the deadline" {
     == [:invite("mobile"), :cancel("desk", :timed_out)]
   expect call.next_due() == 60s
   expect call.ring(each(60s, 1000h), "tablet")
-    == [:cancel("mobile", :timed_out), :answer(:refused("desk", Refusal { reason: :no_answer }))]
-  expect destinations(call) == ["desk", "mobile"]
+    == [:cancel("mobile", :timed_out), :answer(:refused("desk", no_answer))]
+  expect destinations_of(call) == ["desk", "mobile"]
 }
 
 test "a request invites nobody twice, and doesn't change how long they ring" {

@@ -1,7 +1,5 @@
-import ringing { Call, Plan, Refusal, Target }
-import ./helpers { busy, declined, picked_up, ring_all, start }
-
-const no_answer = Refusal { reason: :no_answer }
+import ringing { Call, Plan, Target }
+import ./helpers { busy, declined, no_answer, picked_up, ring_all, start, statuses_of }
 
 const stages: List<Target> = [
   Target { destination: "ann", delay: 30s },
@@ -33,8 +31,7 @@ test "a refusal that comes as a stage is due leaves the others ringing, and the 
   var call = start(stages)
   _ = call.advance(10s)
   expect call.report(30s, "desk", :refused(busy)) == [:invite("ann"), :invite("bo")]
-  expect call.branches().map(branch => branch.status)
-    == [:refused(busy), :ringing, :ringing, :ringing]
+  expect statuses_of(call) == [:refused(busy), :ringing, :ringing, :ringing]
 }
 
 test "a plan can keep its delays" {
