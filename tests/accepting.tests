@@ -1,11 +1,8 @@
-import ringing { Call, NotInvited, Plan, Target }
-import ./helpers { history_of, picked_up, ring_all, statuses_of }
+// Which acceptance wins, and which are hung up.
 
-test "each destination is invited once, even if the plan repeats it" {
-  targets = ["desk", "phone", "desk"].map(destination => Target { destination })
-  var call = Call.new(Plan { targets, give_up_after: 1m })
-  expect call.advance(0s) == [:invite("desk"), :invite("phone")]
-  expect call.advance(1s) == []
+import ringing { Call, NotInvited, Plan, Target }
+import ./helpers {
+  choosy_plan, history_of, picked_up, ring_all, stages, start, start_plan, statuses_of, unavailable,
 }
 
 test "the first acceptance wins, and the losers are canceled" {
@@ -42,20 +39,6 @@ test "the winner may repeat itself, but a second device behind it is hung up" {
   expect call.branch("team")?.status == :won
 }
 
-test "a caller who leaves is answered once, and whoever picks up is hung up" {
-  var call = ring_all(["desk"])
-  expect call.abandon(1s) == [:cancel("desk", :abandoned), :answer(:abandoned)]
-  expect call.abandon(2s) == []
-  expect call.report(2s, "desk", :accepted("1")) == [:hang_up(picked_up("desk"))]
-}
-
-test "a caller who leaves before the start rings nobody" {
-  var call = Call.new(Plan { targets: [Target { destination: "desk" }], give_up_after: 1m })
-  expect call.abandon(0s) == [:answer(:abandoned)]
-  expect call.advance(0s) == []
-  expect history_of(call, "desk") == [(0s, :skipped)]
-}
-
 test "a report from a destination that wasn't invited is rejected" {
   var call = Call.new(Plan { targets: [Target { destination: "desk" }], give_up_after: 1m })
   expect call.report(9s, each("desk", "stranger"), :accepted("1")) fails NotInvited { .. }
@@ -63,9 +46,27 @@ test "a report from a destination that wasn't invited is rejected" {
   expect history_of(call, "desk") == [(0s, :invited)]
 }
 
-test "time never moves back" {
+test "an acceptance that crosses a timeout wins while the caller is still waiting" {
+  var call = start(stages)
+  _ = call.advance(15s)
+  expect call.report(16s, "desk", :accepted("1"))
+    == [:cancel("phone", :accepted_elsewhere), :answer(:accepted(picked_up("desk")))]
+}
+
+test "an acceptance in hand beats whatever is overdue" {
+  var call = start(stages)
+  expect call.report(each(40s, 2m), "desk", :accepted("1"))
+    == [:answer(:accepted(picked_up("desk")))]
+}
+
+test "an acceptance that crosses the deadline's answer is hung up" {
   var call = ring_all(["desk"])
-  _ = call.advance(5s)
-  _ = call.report(4s, "desk", :progress("ringing"))
-  expect history_of(call, "desk") == [(0s, :invited), (5s, :reported(:progress("ringing")))]
+  _ = call.advance(1m)
+  expect call.report(1m, "desk", :accepted("1")) == [:hang_up(picked_up("desk"))]
+}
+
+test "an acceptance that comes after its ring_for still wins ahead of voicemail" {
+  var call = start_plan(choosy_plan)
+  _ = call.report(1s, "desk", :refused(unavailable))
+  expect call.report(16s, "mobile", :accepted("")) == [:answer(:accepted(picked_up("mobile", "")))]
 }

@@ -59,16 +59,6 @@ test "no stage starts once the search has ended, even if it's overdue or could m
   expect history_of(call, "team") == [(50s, :skipped)]
 }
 
-test "a redirect that comes as the search ends isn't followed, but a last resort's is" {
-  var call = start_plan(voicemail_plan)
-  _ = call.advance(15s)
-  expect call.report(30s, "mobile", :redirected(["home"])) == [:invite("voicemail")]
-  expect call.branch("mobile")?.status == :refused(no_answer) and call.branch("home") is none
-  expect call.report(31s, "voicemail", :redirected(["home"])) == [:invite("home")]
-  expect call.report(32s, "home", :redirected(["car"])) == [:invite("car")]
-  expect call.report(60s, "car", :redirected(["boat"])) == [:answer(:refused("desk", no_answer))]
-}
-
 test "the search ends on time even if no last resort covers the reason" {
   var call = start_plan(Plan { ..voicemail_plan, last_resorts: [service] })
   _ = call.advance(15s)

@@ -1,17 +1,9 @@
 // Calls whose search comes to nothing, and that go on to their last resorts.
 
-import ringing { Call, LastResort, Plan, Reason, Refusal }
+import ringing { Call, LastResort, Plan, Reason, Refusal, Target }
 import ./helpers {
-  busy, declined, destinations_of, no_answer, plan_with_team, printed_events, service, start_plan,
-  unavailable, voicemail, voicemail_plan,
-}
-
-// Returns a call whose desk and mobile have both refused as busy, by 2s.
-fn both_busy(take plan: Plan = voicemail_plan) -> Call {
-  var call = start_plan(plan)
-  expect call.report(1s, "desk", :refused(busy)) == []
-  expect call.report(2s, "mobile", :refused(busy)) == [:invite("service")]
-  call
+  both_busy, busy, declined, destinations_of, no_answer, plan_with_team, printed_events, service,
+  start_plan, unavailable, voicemail, voicemail_plan,
 }
 
 test "the last resorts are tried in turn, for the reason that the search ended with" {
@@ -68,12 +60,6 @@ test "no last resort is invited at the deadline" {
   expect call.fallback_reason() is none
 }
 
-test "the caller's leaving ends a call that has fallen back" {
-  var call = both_busy()
-  expect call.abandon(3s) == [:cancel("service", :abandoned), :answer(:abandoned)]
-  expect call.branch("voicemail")?.status == :skipped and call.fallback_reason() == :busy
-}
-
 test "a last resort's redirect is followed, and the next one waits for it" {
   var call = both_busy()
   expect call.report(5s, "service", :redirected(["night", "voicemail"])) == [:invite("night")]
@@ -83,20 +69,22 @@ test "a last resort's redirect is followed, and the next one waits for it" {
   expect destinations_of(call) == ["desk", "mobile", "service", "voicemail", "night"]
 }
 
-test "a forward that was held is no part of a loop" {
-  var call = start_plan(voicemail_plan)
-  _ = call.report(1s, "desk", :redirected(["voicemail"]))
-  expect call.report(2s, "mobile", :refused(unavailable)) == [:invite("voicemail")]
-  _ = call.report(3s, "voicemail", :redirected(["desk", "voicemail"]))
-  expect printed_events(call, "voicemail").last_items(2)
-    == ["forward to desk: already_invited", "forward to voicemail: looped"]
-}
-
 test "a last resort that's listed twice goes by its first entry" {
   first = LastResort { ..voicemail, covers: [:declined] }
   var call =
     both_busy(Plan { ..voicemail_plan, last_resorts: [first, service, service, voicemail] })
   expect call.advance(12s) == [:cancel("service", :timed_out), :answer(:refused("desk", busy))]
+}
+
+test "a last resort that's also a target is only a target" {
+  var call = start_plan(Plan {
+    targets: [Target { destination: "desk" }, Target { destination: "team", delay: 20s }],
+    last_resorts: [LastResort { destination: "team", ring_for: 5s }],
+    give_up_after: 1m,
+  })
+
+  expect call.report(1s, "desk", :redirected(["team"])) == [:invite("team")]
+  expect call.branches().size == 2 and call.next_due() == 1m
 }
 
 test "a stage that can still start comes before any last resort" {

@@ -1,3 +1,5 @@
+// Calls that are made up at random or in every possible way.
+
 import random { Rng }
 import ringing {
   Acceptance, Action, Call, LastResort, NotInvited, Plan, Reason, Refusal, Report, Target,
@@ -11,12 +13,12 @@ test "random calls match the model, and harm nobody" (seed: u32) {
   for _ in 0..20 { check_call(any_plan(edit rng), edit rng) }
 }
 
-test "so do random calls with last resorts" (seed: u32) {
+test "random calls with last resorts match the model, and harm nobody" (seed: u32) {
   var rng = random.new(seed)
   for _ in 0..20 { check_call(any_plan_with_last_resorts(edit rng), edit rng) }
 }
 
-test "so do random calls that ring more destinations" (seed: u32) {
+test "random calls that ring more destinations match the model, and harm nobody" (seed: u32) {
   var rng = random.new(seed)
   for _ in 0..10 {
     check_call(any_plan(edit rng), edit rng, has_requests: true)

@@ -20,6 +20,13 @@ pub const most_useful_first: List<Reason> = [
   :not_found,
 ]
 
+pub const stages: List<Target> = [
+  Target { destination: "ann", delay: 30s },
+  Target { destination: "desk", ring_for: 15s },
+  Target { destination: "bo", delay: 30s },
+  Target { destination: "phone", delay: 10s, ring_for: 25s },
+]
+
 pub const service = LastResort { destination: "service", ring_for: 10s, covers: [:busy] }
 pub const voicemail = LastResort { destination: "voicemail" }
 
@@ -56,6 +63,14 @@ pub fn start_plan(take plan: Plan) -> Call {
 
 pub fn ring_all(destinations: [Str]) -> Call {
   start(destinations.map(destination => Target { destination }))
+}
+
+// Returns a call whose desk and mobile have both refused as busy, by 2s.
+pub fn both_busy(take plan: Plan = voicemail_plan) -> Call {
+  var call = start_plan(plan)
+  expect call.report(1s, "desk", :refused(busy)) == []
+  expect call.report(2s, "mobile", :refused(busy)) == [:invite("service")]
+  call
 }
 
 pub fn picked_up(destination: Str, session: Str = "1") -> Acceptance {

@@ -1,3 +1,5 @@
+// What goes into each branch's history.
+
 import ringing { Plan, Report, Target }
 import ./helpers { busy, declined, history_of, ring_all, start, start_plan, statuses_of }
 

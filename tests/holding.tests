@@ -1,6 +1,6 @@
 // Last resorts that are waiting their turn, and redirects to them.
 
-import ringing { LastResort, Plan, Refusal, Target }
+import ringing { Plan, Refusal }
 import ./helpers {
   choosy_plan, looped, no_answer, picked_up, printed_events, start_plan, statuses_of, unavailable,
   voicemail_plan,
@@ -33,14 +33,14 @@ test "a desk that asks for voicemail gets it, though the mobile that it also nam
     == ["forward to mobile: already_invited", "forward to voicemail: held"]
 }
 
-test "it gets voicemail if the mobile refuses afterward" {
+test "a desk that names the mobile and voicemail gets voicemail once the mobile refuses" {
   var call = start_plan(choosy_plan)
   expect call.report(1s, "desk", :redirected(["mobile", "voicemail"])) == []
   expect call.report(2s, "mobile", :refused(unavailable)) == [:invite("voicemail")]
   expect call.fallback_reason() == :no_answer
 }
 
-test "it gets voicemail if the mobile redirects back, which is still a loop" {
+test "a desk that names the mobile and voicemail gets voicemail if the mobile loops back" {
   var call = start_plan(choosy_plan)
   _ = call.report(1s, "desk", :redirected(["mobile", "voicemail"]))
   expect call.report(2s, "mobile", :redirected(["desk"])) == [:invite("voicemail")]
@@ -77,15 +77,4 @@ test "last resorts come between the targets and what redirects add, and use up n
     "voicemail waiting",
     "home ringing",
   ]
-}
-
-test "a last resort that's also a target is only a target" {
-  var call = start_plan(Plan {
-    targets: [Target { destination: "desk" }, Target { destination: "team", delay: 20s }],
-    last_resorts: [LastResort { destination: "team", ring_for: 5s }],
-    give_up_after: 1m,
-  })
-
-  expect call.report(1s, "desk", :redirected(["team"])) == [:invite("team")]
-  expect call.branches().size == 2 and call.next_due() == 1m
 }

@@ -1,8 +1,10 @@
-// Redirects that come once their sender's `ring_for` is up, and before the `advance` that says so.
+// Redirects that come too late to be followed: once their sender's `ring_for` is up, or its branch,
+// the search or the call has ended.
 
-import ringing { Report }
+import ringing { Report, Target }
 import ./helpers {
-  busy, choosy_plan, no_answer, picked_up, printed_events, start_plan, unavailable, voicemail_plan,
+  both_busy, busy, choosy_plan, declined, no_answer, printed_events, ring_all, start, start_plan,
+  unavailable, voicemail_plan,
 }
 
 test "a phone's own voicemail doesn't get past ring_for" {
@@ -19,12 +21,6 @@ test "a redirect that's just in time is followed" {
   expect call.next_due() == 29.999s
 }
 
-test "a late acceptance still wins" {
-  var call = start_plan(choosy_plan)
-  _ = call.report(1s, "desk", :refused(unavailable))
-  expect call.report(16s, "mobile", :accepted("")) == [:answer(:accepted(picked_up("mobile", "")))]
-}
-
 test "a late refusal keeps its reason, and a late redirect counts as no answer" {
   var call = start_plan(choosy_plan)
   _ = call.report(1s, "desk", :refused(unavailable))
@@ -34,19 +30,45 @@ test "a late refusal keeps its reason, and a late redirect counts as no answer" 
 }
 
 test "a last resort's time runs from its own invitation, and a late redirect ends its turn" {
-  var call = start_plan(voicemail_plan)
-  _ = call.report(1s, "desk", :refused(busy))
-  expect call.report(2s, "mobile", :refused(busy)) == [:invite("service")]
+  var call = both_busy()
   now = each(12s - 1us, 12s)
   expect call.report(now, "service", :redirected(["night"]))
     == [:invite(if now < 12s { "night" } else { "voicemail" })]
 }
 
-test "a branch that a redirect or a request added can be too late as well" {
+test "a branch that a redirect or a request added can't redirect once its ring_for is up" {
   var call = start_plan(choosy_plan)
   _ = call.report(5s, "mobile", :redirected(["home"]))
   _ = call.ring(10s, "car", ring_for: 10s)
   from = each("home", "car")
   expect call.report(20s, from, :redirected(["carrier"])).all(action => action is :cancel(_, _))
   expect call.branch(from)?.status == :refused(no_answer) and call.branch("carrier") is none
+}
+
+test "a redirect isn't followed after its branch has timed out" {
+  var call = start([Target { destination: "desk", ring_for: 5s }, Target { destination: "phone" }])
+  _ = call.advance(5s)
+  expect call.report(5s, "desk", :redirected(["home"])) == []
+}
+
+test "a redirect isn't followed after a refusal for everyone" {
+  var call = ring_all(["desk", "phone"])
+  _ = call.report(1s, "phone", :refused_for_everyone(declined))
+  expect call.report(1s, "desk", :redirected(["home"])) == []
+  expect call.branch("home") is none
+}
+
+test "a redirect at the deadline counts as no answer" {
+  var call = ring_all(["desk"])
+  expect call.report(1m, "desk", :redirected(["home"])) == [:answer(:refused("desk", no_answer))]
+}
+
+test "a redirect that comes as the search ends isn't followed, but a last resort's is" {
+  var call = start_plan(voicemail_plan)
+  _ = call.advance(15s)
+  expect call.report(30s, "mobile", :redirected(["home"])) == [:invite("voicemail")]
+  expect call.branch("mobile")?.status == :refused(no_answer) and call.branch("home") is none
+  expect call.report(31s, "voicemail", :redirected(["home"])) == [:invite("home")]
+  expect call.report(32s, "home", :redirected(["car"])) == [:invite("car")]
+  expect call.report(60s, "car", :redirected(["boat"])) == [:answer(:refused("desk", no_answer))]
 }

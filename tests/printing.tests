@@ -1,5 +1,7 @@
-import ringing { Acceptance, Action, Answer, Event, NotInvited, Plan, Report, Target }
-import ./helpers { busy, choosy_plan, picked_up, printed_events, start_plan }
+// How reports, actions, answers and events print.
+
+import ringing { Acceptance, Action, Answer, Event, NotInvited, Plan, Refusal, Report, Target }
+import ./helpers { busy, choosy_plan, picked_up, printed_events, ring_all, start_plan }
 
 const hostile = "\u{0}\r\n\u{1b}\u{7f}\u{85}\u{2028}\u{2029} \\ é\u{202e}"
 
@@ -62,7 +64,7 @@ test "a destination can't forge a line in the log, and its name is handed over a
   expect "{actions[0]}" == `invite home\u{a}boss`
 }
 
-test "nor can its news" {
+test "news can't forge a line in the log, and is kept as it came" {
   var call = start_plan(choosy_plan)
   report = Report.progress("café\u{0}\u{2028}")
   _ = call.report(1s, "desk", report)
@@ -70,21 +72,21 @@ test "nor can its news" {
   expect printed_events(call, "desk").last() == `reports café\u{0}\u{2028}`
 }
 
-test "nor can its session" {
+test "a session can't forge a line in the log, and is handed over as it came" {
   var call = start_plan(choosy_plan)
   answer = call.report(1s, "mobile", :accepted("a\rb"))[1]
   expect answer == :answer(:accepted(picked_up("mobile", "a\rb")))
   expect "{answer}" == `answer the caller: accepted by mobile on a\u{d}b`
 }
 
-test "nor can a stranger" {
+test "a stranger's name can't forge a line in the log, and is handed over as it came" {
   var call = start_plan(choosy_plan)
   expect call.report(1s, "x\u{1b}y", :accepted("")) fails NotInvited { destination: "x\u{1b}y" }
   expect "{NotInvited { destination: "x\u{1b}y" }}"
     == `a report came from x\u{1b}y, which wasn't invited`
 }
 
-test "every other destination, and all news, is escaped wherever it prints" (drawn: Text) {
+test "destinations and news are escaped in every message that has no session" (drawn: Text) {
   text = each("x{drawn}", "{drawn}{hostile}{drawn}")
   shown = in_log(text)
   expect "{Report.progress(text)}" == "reports {shown}"
@@ -104,4 +106,11 @@ test "of all the characters there are, just controls and separators are escaped"
     char = Char.of(u32(code)) else continue
     expect "{picked_up("{char}", "")}" == in_log("{char}")
   }
+}
+
+test "a printed refusal leaves out its detail" {
+  var call = ring_all(["desk"])
+  refusal = Refusal { reason: :needs_credentials, detail: "nonce=1234" }
+  actions = call.report(1s, "desk", :refused(refusal))
+  expect "{actions[0]}" == "answer the caller: refused by desk (needs_credentials)"
 }

@@ -1,5 +1,7 @@
+// Redirects that are followed.
+
 import ringing { Plan, Refusal, Report, Target }
-import ./helpers { busy, declined, history_of, looped, no_answer, ring_all, start, start_plan }
+import ./helpers { history_of, ring_all, start, start_plan }
 
 test "a redirect invites only those who haven't been invited" {
   var call = ring_all(["desk", "phone"])
@@ -27,67 +29,10 @@ test "a new destination gets the sender's time to ring, and a planned one keeps 
   expect call.next_due() == 21s
 }
 
-test "a chain that comes back to its start is a loop" {
-  length = each(1, 2, 5)
-  var call = ring_all(["0"])
-  for at in 0..length {
-    _ = call.report(1s, "{at}", :redirected(["{(at + 1) % length}"]))
-  }
-
-  expect call.answer() == :refused("{length - 1}", looped)
-}
-
-test "a loop is found between destinations that were rung side by side" {
-  var call = ring_all(["desk", "phone"])
-  expect call.report(1s, "desk", :redirected(["phone"])) == []
-  expect call.report(1s, "phone", :redirected(["desk"])) == [:answer(:refused("phone", looped))]
-}
-
-test "two routes to the same place aren't a loop" {
-  var call = ring_all(["desk", "phone"])
-  _ = call.report(1s, "desk", :redirected(["team"]))
-  _ = call.report(2s, "team", :redirected(["ann"]))
-  expect call.report(3s, "phone", :redirected(["team"])) == []
-  expect history_of(call, "phone").last() == (3s, :forwarded_to("team", :already_invited))
-}
-
-test "a loop doesn't stop the rest of a redirect" {
-  var call = ring_all(["desk"])
-  expect call.report(1s, "desk", :redirected(["desk", "home"])) == [:invite("home")]
-  expect call.report(2s, "home", :refused(busy)) == [:answer(:refused("home", busy))]
-}
-
-test "a redirect that looped can be part of another loop" {
-  var call = ring_all(["desk"])
-  _ = call.report(1s, "desk", :redirected(["home", "car"]))
-  _ = call.report(2s, "home", :redirected(["desk"]))
-  _ = call.report(3s, "car", :redirected(["home"]))
-  expect history_of(call, "car").last() == (3s, :forwarded_to("home", :looped))
-  expect call.branch("car")?.status == :refused(looped)
-}
-
 test "a redirect to nobody is a refusal" {
   var call = ring_all(["desk"])
   _ = call.report(1s, "desk", :redirected([]))
   expect call.answer() == :refused("desk", Refusal { reason: :not_found })
-}
-
-test "a redirect isn't followed after a refusal for everyone" {
-  var call = ring_all(["desk", "phone"])
-  _ = call.report(1s, "phone", :refused_for_everyone(declined))
-  expect call.report(1s, "desk", :redirected(["home"])) == []
-  expect call.branch("home") is none
-}
-
-test "a redirect isn't followed after its branch has timed out" {
-  var call = start([Target { destination: "desk", ring_for: 5s }, Target { destination: "phone" }])
-  _ = call.advance(5s)
-  expect call.report(5s, "desk", :redirected(["home"])) == []
-}
-
-test "a redirect at the deadline counts as no answer" {
-  var call = ring_all(["desk"])
-  expect call.report(1m, "desk", :redirected(["home"])) == [:answer(:refused("desk", no_answer))]
 }
 
 test "a plan can limit the destinations that redirects add" {

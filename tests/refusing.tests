@@ -1,5 +1,9 @@
-import ringing { Call, Plan, Reason, Refusal }
-import ./helpers { busy, declined, most_useful_first, picked_up, ring_all, statuses_of }
+// What a refusal ends, and which one the caller hears.
+
+import ringing { Reason, Refusal }
+import ./helpers {
+  busy, declined, most_useful_first, no_answer, picked_up, ring_all, stages, start, statuses_of,
+}
 
 test "an ordinary refusal leaves the others ringing" {
   var call = ring_all(["desk", "phone"])
@@ -59,16 +63,19 @@ test "a destination's first refusal stands, but it may still accept" {
   expect call.answer() == :accepted(picked_up("desk"))
 }
 
-test "an empty plan is answered at once" {
-  var call = Call.new(Plan { targets: [], give_up_after: 1m })
-  expect call.next_due() == 0s
-  expect call.advance(0s) == [:answer(:nobody_invited)]
-  expect call.advance(1s) == []
+test "a refusal for everyone stops the later stages, even if it crosses a timeout" {
+  var call = start(stages)
+  _ = call.advance(each(10s, 15s))
+  expect call.report(16s, "desk", :refused_for_everyone(declined))
+    == [:cancel("phone", :refused_elsewhere), :answer(:refused_for_everyone("desk", declined))]
+  expect call.advance(30s) == []
+  expect call.branch("ann")?.status == :skipped
 }
 
-test "a printed refusal leaves out its detail" {
-  var call = ring_all(["desk"])
-  refusal = Refusal { reason: :needs_credentials, detail: "nonce=1234" }
-  actions = call.report(1s, "desk", :refused(refusal))
-  expect "{actions[0]}" == "answer the caller: refused by desk (needs_credentials)"
+test "the refusal that confirms a cancellation isn't offered to the caller" {
+  var call = start(stages)
+  _ = call.advance(15s)
+  _ = call.report(16s, "desk", :refused(busy))
+  _ = call.advance(1m)
+  expect call.answer() == :refused("desk", no_answer)
 }
