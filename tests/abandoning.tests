@@ -1,7 +1,7 @@
 // Calls that the caller leaves.
 
 import ringing { Call, Plan, Target }
-import ./helpers { both_busy, history_of, picked_up, ring_all }
+import ./helpers { both_busy, history_of, picked_up, printed_events, ring_all }
 
 test "a caller who leaves is answered once, and whoever picks up is hung up" {
   var call = ring_all(["desk"])
@@ -21,4 +21,12 @@ test "the caller's leaving ends a call that has fallen back" {
   var call = both_busy()
   expect call.abandon(3s) == [:cancel("service", :abandoned), :answer(:abandoned)]
   expect call.branch("voicemail")?.status == :skipped and call.fallback_reason() == :busy
+}
+
+test "a caller who leaves after an acceptance doesn't get the winner hung up" {
+  var call = ring_all(["desk"])
+  _ = call.report(5s, "desk", :accepted(""))
+  expect call.abandon(6s) == []
+  expect call.answer() == :accepted(picked_up("desk", ""))
+  expect printed_events(call, "desk") == ["invited", "accepts", "won"]
 }

@@ -25,6 +25,14 @@ test "a last resort's refusal can be the answer, but doesn't change the reason" 
   expect call.fallback_reason() == :busy
 }
 
+test "a last resort's refusal wins a tie with a destination that a redirect added" {
+  targets: List<Target> = [Target { destination: "desk" }]
+  var call = start_plan(Plan { targets, last_resorts: [voicemail], give_up_after: 60s })
+  _ = call.report(1s, "desk", :redirected(["home"]))
+  expect call.report(2s, "home", :refused(busy)) == [:invite("voicemail")]
+  expect call.report(3s, "voicemail", :refused(busy)) == [:answer(:refused("voicemail", busy))]
+}
+
 test "by default a last resort covers every reason that the caller can't mend" {
   refusal = Refusal { reason: each(Reason.all) }
   var call = start_plan(Plan { ..voicemail_plan, last_resorts: [voicemail] })

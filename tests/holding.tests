@@ -1,6 +1,6 @@
 // Last resorts that are waiting their turn, and redirects to them.
 
-import ringing { Plan, Refusal }
+import ringing { LastResort, Plan, Refusal, Target }
 import ./helpers {
   choosy_plan, looped, no_answer, picked_up, printed_events, start_plan, statuses_of, unavailable,
   voicemail_plan,
@@ -21,6 +21,18 @@ test "a held forward outranks a loop, the limit and a destination that carries o
   other = each("desk", "home", "mobile")
   expect call.report(1s, "desk", :redirected([other, "voicemail"])) == []
   expect call.branch("desk")?.status == :refused(no_answer)
+}
+
+test "a redirect can't reach a last resort that doesn't cover the reason" {
+  var call = start_plan(Plan {
+    targets: [Target { destination: "desk" }],
+    last_resorts: [LastResort { destination: "service", covers: [:busy] }],
+    give_up_after: 60s,
+  })
+
+  expect call.report(1s, "desk", :redirected(["service"])) == [:answer(:refused("desk", no_answer))]
+  expect printed_events(call, "desk").last() == "forward to service: held"
+  expect call.branch("service")?.status == :skipped and call.fallback_reason() is none
 }
 
 test "a desk that asks for voicemail gets it, though the mobile that it also names has refused" {

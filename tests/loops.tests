@@ -1,5 +1,6 @@
 // Redirects that lead back to their sender, and some that only seem to.
 
+import ringing { Plan, Target }
 import ./helpers {
   busy, history_of, looped, printed_events, ring_all, start_plan, unavailable, voicemail_plan,
 }
@@ -32,6 +33,15 @@ test "a loop doesn't stop the rest of a redirect" {
   var call = ring_all(["desk"])
   expect call.report(1s, "desk", :redirected(["desk", "home"])) == [:invite("home")]
   expect call.report(2s, "home", :refused(busy)) == [:answer(:refused("home", busy))]
+}
+
+test "a redirect that both loops and is over the limit is refused as a loop" {
+  targets: List<Target> = [Target { destination: "desk" }]
+  var call = start_plan(Plan { targets, give_up_after: 60s, max_unplanned: 0 })
+  expect call.report(1s, "desk", :redirected(["home", "desk"]))
+    == [:answer(:refused("desk", looped))]
+  expect printed_events(call, "desk").last_items(2)
+    == ["forward to home: over_limit", "forward to desk: looped"]
 }
 
 test "a redirect that looped can be part of another loop" {

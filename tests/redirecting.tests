@@ -1,7 +1,7 @@
 // Redirects that are followed.
 
 import ringing { Plan, Refusal, Report, Target }
-import ./helpers { history_of, ring_all, start, start_plan }
+import ./helpers { history_of, no_answer, ring_all, start, start_plan, voicemail }
 
 test "a redirect invites only those who haven't been invited" {
   var call = ring_all(["desk", "phone"])
@@ -27,6 +27,24 @@ test "a new destination gets the sender's time to ring, and a planned one keeps 
     == [:invite("home"), :invite("phone")]
   expect call.next_due() == 11s and call.advance(11s) == [:cancel("home", :timed_out)]
   expect call.next_due() == 21s
+}
+
+test "a destination that two senders name rings for as long as the first of them" {
+  var call = start_plan(Plan {
+    targets: [Target { destination: "desk", ring_for: 5s }, Target { destination: "mobile" }],
+    last_resorts: [voicemail],
+    give_up_after: 60s,
+  })
+
+  senders = each(["desk", "mobile"], ["mobile", "desk"])
+  for from in senders { _ = call.report(1s, from, :redirected(["home"])) }
+  if senders[0] == "desk" {
+    expect call.next_due() == 6s
+    expect call.advance(6s) == [:cancel("home", :timed_out), :invite("voicemail")]
+  } else {
+    expect call.next_due() == 60s
+    expect call.advance(60s) == [:cancel("home", :timed_out), :answer(:refused("home", no_answer))]
+  }
 }
 
 test "a redirect to nobody is a refusal" {

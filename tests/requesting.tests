@@ -134,3 +134,19 @@ test "a request doesn't get a last resort invited out of turn" {
   expect call.advance(30s).last() == :invite("voicemail")
   expect printed_events(call, "voicemail").size == 2
 }
+
+test "a request for a last resort doesn't jump the queue, even before the first advance" {
+  last_resorts: List<LastResort> = [LastResort { destination: "service" }, voicemail]
+  var call = Call.new(Plan { targets: [], last_resorts, give_up_after: 60s })
+  expect call.ring(0s, "voicemail") == [:invite("service")]
+  expect printed_events(call, "service") == ["last resort (unavailable)", "invited"]
+  expect call.branch("voicemail")?.status == :waiting and history_of(call, "voicemail") == []
+}
+
+test "a request with no ring_for can keep voicemail out until the deadline" {
+  var call = start_plan(Plan { targets: [desk], last_resorts: [voicemail], give_up_after: 60s })
+  expect call.ring(3s, "mobile") == [:invite("mobile")]
+  expect call.advance(15s) == [:cancel("desk", :timed_out)] and call.next_due() == 60s
+  expect call.advance(60s) == [:cancel("mobile", :timed_out), :answer(:refused("desk", no_answer))]
+  expect call.branch("voicemail")?.status == :skipped
+}

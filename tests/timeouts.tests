@@ -1,6 +1,6 @@
 // When branches and calls run out of time, and what a call makes of odd times.
 
-import ringing { Call, Plan, Target }
+import ringing { Action, Call, Plan, Target }
 import ./helpers { history_of, no_answer, ring_all, stages, start }
 
 test "stages start and stop on time, and silence is answered at the deadline" {
@@ -14,6 +14,17 @@ test "stages start and stop on time, and silence is answered at the deadline" {
   expect call.advance(1m)
     == [:cancel("ann", :timed_out), :cancel("bo", :timed_out), :answer(:refused("desk", no_answer))]
   expect call.next_due() is none
+}
+
+test "overdue branches are canceled by time and then name, but at the deadline in the plan's order" {
+  var call = start([
+    Target { destination: "phone", ring_for: 10s },
+    Target { destination: "desk", ring_for: 10s },
+    Target { destination: "team", ring_for: 5s },
+  ])
+  (now, order) = each((20s, ["team", "desk", "phone"]), (60s, ["phone", "desk", "team"]))
+  cancellations = order.map(destination => Action.cancel(destination, :timed_out))
+  expect call.advance(now) == cancellations + [:answer(:refused("phone", no_answer))]
 }
 
 test "nobody is invited at the deadline" {
