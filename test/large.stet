@@ -1,5 +1,5 @@
-// Runs calls that are far larger than generated tests reach. It takes minutes, and not seconds, if
-// handling a report means looking at every branch.
+// Runs calls that are far larger than generated tests reach. Each has a limit on its CPU time,
+// since it would take minutes if handling a report meant looking at every branch.
 
 import ringing { Call, LastResort, Plan, Reason, Refusal, Target }
 import tasks
@@ -8,10 +8,10 @@ const size = 100_000
 const limits = tasks.Limits { cpu: :total(10s) }
 
 fn main() {
-  everyone_refuses()
-  everyone_times_out_in_turn()
-  half_are_too_late()
-  a_long_chain_loops()
+  tasks.isolated(limits: limits, () => everyone_refuses())
+  tasks.isolated(limits: limits, () => everyone_times_out_in_turn())
+  tasks.isolated(limits: limits, () => half_are_too_late())
+  tasks.isolated(limits: limits, () => a_long_chain_loops())
   tasks.isolated(limits: limits, () => last_resorts_are_tried_in_turn())
   tasks.isolated(limits: limits, () => everyone_is_rung_on_request())
   tasks.isolated(limits: limits, () => everyone_redirects_to_voicemail())
