@@ -5,9 +5,6 @@
 
 part searching, proofs/forwarding
 
-import ./history { Forward }
-import ./refusals { Reason }
-
 pub type Redirects {
   senders_to: Map<Text, List<Text>> = Map(),
   targets_of: Map<Text, List<Text>> = Map(),
@@ -90,12 +87,4 @@ pub fn Redirects.loops(self, from: Str, targets: [Text]) -> Set<Text> {
   }
 
   loops
-}
-
-// Returns the reason if a redirect counts as a refusal, or none if it hands the call on.
-pub fn refusal_reason(forwards: [Forward]) -> Reason? {
-  if forwards.has(:held) { return :no_answer }
-  if forwards.has(:invited) or forwards.has(:already_invited) { return none }
-  if forwards.has(:looped) { return :forwarding_loop }
-  if forwards.has(:over_limit) { :forwarding_limit } else { :not_found }
 }

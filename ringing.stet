@@ -9,7 +9,7 @@ pub module
 must only panic explicitly
 must terminate
 
-part proofs/ringing
+part call/redirecting, proofs/ringing
 
 import ./changes {
   makes_way, adds_no_branch, adds_only, cancels_all, cancels_exactly, ends_no_branch,
@@ -18,7 +18,7 @@ import ./changes {
 }
 import ./choosing { best_refusal, is_most_useful, offers }
 import ./fallback { Fallback }
-import ./forwarding { Redirects, refusal_reason }
+import ./forwarding { Redirects }
 import ./history
 import ./messages
 import ./plans { is_last_resort, is_target, search_deadline }
@@ -536,137 +536,6 @@ fn Call.take_in(edit self, from: Str, report: Report) {
   }
 }
 
-fn Call.redirect(edit self, from: Str, targets: [Text]) {
-  spec is_in_time = (old self).has_time(from, at: old @board.now)
-
-  claim only_invites(old @board, @board, apart_from: from)
-  claim adds_only(old @board, @board, targets)
-  claim if not is_in_time { moves(old @board, @board, from, to: @board.status(from)) }
-  claim if (old @board).status(from) != :ringing { identical(self, old self) }
-  claim cancels_exactly(old @board, @board, @board.outbox)
-  claim if (old @board).status(from) == :ringing {
-    @board.status(from) is some(:redirected | :refused(_))
-  }
-
-  claim if (old @board).status(from) == :ringing and not is_in_time {
-    @board.status(from) == :refused(Refusal { reason: :no_answer })
-  }
-
-  claim if (old @board).status(from) == :ringing and is_in_time {
-    @has_followed(from, targets, old self) and @remembers(from, targets, old self)
-  } else {
-    identical(@redirects, old @redirects)
-  }
-
-  if @board.status(from) != :ringing { return }
-  if @is_cut_off() or @board.is_overdue(from) {
-    @board.refuse(from, Refusal { reason: :no_answer })
-    return
-  }
-
-  prove every resort: Text {
-    if @holds(resort) { not @redirects.leads(resort, from) }
-  } by {
-    forwarding.chain_has_first_step(@redirects, resort, from)
-  }
-
-  loops = @redirects.loops(from, targets)
-
-  // The sender chooses how many targets there are, and may have chosen its own name. So nothing
-  // here copies that name or looks it up, except to invite somebody.
-  var forwards = List<Forward>(), events = List<Event>(), reached = Set<Text>()
-  for at, target in targets {
-    invariant all_lead_somewhere(@board, @redirects)
-    invariant keeps_histories(old @board, @board) and forwards.size == at
-    invariant every other: Text {
-      reached.has(other)
-        == (targets[..at].has(other) and (@board.was_invited(other) or loops.has(other)))
-    }
-
-    invariant every i in 0..at {
-      match forwards[i] {
-        :looped => loops.has(targets[i])
-        :held => not loops.has(targets[i]) and @holds(targets[i])
-        :over_limit => not loops.has(targets[i]) and @has_no_room_for(targets[i])
-        :invited | :already_invited => not loops.has(targets[i]) and @board.was_invited(targets[i])
-      }
-    }
-
-    invariant @board.status(from) == :ringing and @has_time(from, at: @board.now)
-    invariant only_invites(old @board, @board, apart_from: none)
-
-    forward = if loops.has(target) { Forward.looped } else { @forward(from, target) }
-    if forward is not (:over_limit | :held) { reached.add(target) }
-    events.push(:forwarded_to(target, forward))
-    forwards.push(forward)
-  }
-
-  @redirects.add(from, reached)
-  @board.record_all(from, events)
-
-  // The forwards tell the truth about the targets. Without these steps the proof is unsteady.
-  prove every i, target in targets {
-    is_loop = (old @redirects).leads(target, from)
-    (forwards[i] is :looped) == is_loop
-      and (forwards[i] is :held) == (old self).holds(target)
-      and (forwards[i] is :invited | :already_invited)
-        == (@board.was_invited(target) and not is_loop)
-  }
-
-  prove forwards.has(:looped) == any_loops(targets, from, old @redirects)
-  prove forwards.has(:held) == any_is_held(targets, old self)
-  prove (forwards.has(:invited) or forwards.has(:already_invited))
-    == any_goes_on(targets, from, old self, @board)
-  prove targets.is_empty() or forwards.has(forwards[0])
-  match refusal_reason(forwards) {
-    some(reason) => @board.refuse(from, Refusal { reason })
-    none => {
-      spec before = @board
-      @board.hand_over(from)
-      prove every target in targets {
-        if before.was_invited(target) and not (old @redirects).leads(target, from) {
-          all_lead_somewhere(@board, @redirects)
-        }
-      } by {
-        target_carries_on(before, @board, old @redirects, @redirects, from, target)
-      }
-    }
-  }
-}
-
-// Invites one target of a redirect at once, even if the plan has it in a later stage. Only a last
-// resort has to wait its turn.
-fn Call.forward(edit self, from: Str, target: Str) -> Forward {
-  proved require @board.status(from) == :ringing and @has_time(from, at: @board.now)
-  claim only_invites(old @board, @board, apart_from: none)
-  claim @board.status(from) == :ringing
-  claim match result {
-    :looped => false
-    :held => @holds(target)
-    :over_limit => @has_no_room_for(target)
-    :invited | :already_invited => @board.was_invited(target)
-  }
-
-  claim moves(old @board, @board, target, to: @board.status(target))
-  claim every other: Text {
-    if (old self).has_no_room_for(other) { @has_no_room_for(other) }
-  }
-
-  claim cancels_exactly(old @board, @board, @board.outbox)
-
-  if @board.was_invited(target) { return :already_invited }
-  if @fallback.has(target) { return :held }
-  if @board.status(target) is none {
-    if @plan.max_unplanned is some(limit) and @unplanned >= limit { return :over_limit }
-    @unplanned += 1
-    @board.add(target, @board.roster.branches[from].ring_for)
-  }
-
-  @board.record(target, :forwarded_from(from))
-  invite(edit @board, edit @schedule, target)
-  :invited
-}
-
 fn Call.invite_on_request(edit self, destination: Str, ring_for: TimeLimit?) {
   claim only_invites(old @board, @board, apart_from: none)
   claim if (old self).may_ring(destination) and not @is_cut_off() {
@@ -997,11 +866,6 @@ spec fn Call.may_give_up(self, answer: Answer) -> Bool {
   }
 }
 
-// Whether a time is before both the cutoff and the end of a destination's own `ring_for`.
-spec fn Call.has_time(self, destination: Text, at: Duration) -> Bool {
-  at < @cutoff() and not @board.has_rung_out(destination, by: at)
-}
-
 // Whether the rules that must always hold let a request invite a destination.
 spec fn Call.may_ring(self, destination: Str) -> Bool {
   @board.answer is none
@@ -1048,89 +912,5 @@ spec fn Call.cancels_just_the_overdue(self, before: Call, actions: [Action]) -> 
         == ((is_overdue and cause == :timed_out)
           or before.board.outbox.has(:cancel(destination, cause)))
     }
-  }
-}
-
-// Whether each target of a redirect has been invited, unless it leads back to the sender by the
-// earlier redirects, is held or is over the limit, and the sender is refused if one is held or none
-// goes on.
-spec fn Call.has_followed(self, from: Str, targets: [Text], before: Call) -> Bool {
-  status: Status = if any_is_held(targets, before) {
-    :refused(Refusal { reason: :no_answer })
-  } else if any_goes_on(targets, from, before, @board) {
-    :redirected
-  } else if any_loops(targets, from, before.redirects) {
-    :refused(Refusal { reason: :forwarding_loop })
-  } else {
-    :refused(Refusal { reason: if targets.is_empty() { :not_found } else { :forwarding_limit } })
-  }
-
-  @board.status(from) == status and every target in targets {
-    @board.was_invited(target)
-      or before.redirects.leads(target, from)
-      or before.holds(target)
-      or @has_no_room_for(target)
-  }
-}
-
-spec fn any_goes_on(targets: [Text], from: Str, before: Call, board: Switchboard) -> Bool {
-  any target in targets {
-    board.was_invited(target)
-      and not before.holds(target)
-      and not before.redirects.leads(target, from)
-  }
-}
-
-spec fn any_is_held(targets: [Text], before: Call) -> Bool {
-  any target in targets { before.holds(target) }
-}
-
-spec fn any_is_waiting_last_resort(targets: [Text], call: Call) -> Bool {
-  any target in targets {
-    is_last_resort(call.plan, target) and call.board.status(target) == :waiting
-  }
-}
-
-spec fn any_loops(targets: [Text], from: Str, earlier: Redirects) -> Bool {
-  any target in targets { earlier.leads(target, from) }
-}
-
-// Whether the call knows of the earlier redirects and this one, apart from what was held or over
-// the limit.
-spec fn Call.remembers(self, from: Str, targets: [Text], before: Call) -> Bool {
-  earlier = before.redirects
-  every sender: Text {
-    every target: Text {
-      is_new = sender == from
-        and targets.has(target)
-        and ((@board.was_invited(target) and not before.holds(target))
-          or earlier.leads(target, from))
-      @redirects.has(sender, target) == (is_new or earlier.has(sender, target))
-    }
-  }
-}
-
-spec fn Call.has_no_room_for(self, target: Str) -> Bool {
-  @board.status(target) is none and @plan.max_unplanned is some(limit) and @unplanned >= limit
-}
-
-spec fn senders_were_invited(board: Switchboard, redirects: Redirects) -> Bool {
-  every sender: Text {
-    every target: Text {
-      if redirects.has(sender, target) { board.was_invited(sender) }
-    }
-  }
-}
-
-spec fn all_lead_somewhere(board: Switchboard, redirects: Redirects) -> Bool {
-  every from: Text {
-    if board.status(from) == :redirected { leads_somewhere(board, redirects, from) }
-  }
-}
-
-// Whether a destination leads to one that has been invited, and hasn't handed the call on.
-spec fn leads_somewhere(board: Switchboard, redirects: Redirects, from: Str) -> Bool {
-  any end: Text {
-    redirects.leads(from, end) and board.was_invited(end) and board.status(end) != :redirected
   }
 }
