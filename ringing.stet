@@ -9,7 +9,7 @@ pub module
 must only panic explicitly
 must terminate
 
-part call/redirecting, call/timing, proofs/ringing
+part call/redirecting, call/timing, call/falling_back, call/inviting, call/reporting, proofs/ringing
 
 import ./changes {
   makes_way, adds_no_branch, adds_only, cancels_all, cancels_exactly, ends_no_branch,
@@ -472,156 +472,6 @@ pub fn Call.branch(self, destination: Str) -> read Branch? {
   @board.roster.branches.get(destination)
 }
 
-fn Call.take_in(edit self, from: Str, report: Report) {
-  spec is_ordinary = report is :progress(_) | :redirected(_) | :refused(_)
-  spec was_ringing = (old @board).status(from) == :ringing
-  spec is_in_time = (old self).has_time(from, at: old @board.now)
-
-  proved require @board.was_invited(from)
-  claim cancels_exactly(old @board, @board, @board.outbox)
-  claim @board.history(from).get((old @board).history(from).size)
-    == Entry { at: @board.now, event: :reported(report) }
-  claim if is_ordinary {
-    only_invites(old @board, @board, apart_from: from) and @board.answer == old @board.answer
-  } else {
-    invites_nobody(old @board, @board) and @board.answer is not none
-  }
-
-  claim if report is :accepted(session) {
-    acceptance = Acceptance { destination: from, session }
-    @board.answer == (old @board.answer else :accepted(acceptance))
-      and (@board.answer == :accepted(acceptance) or @board.outbox.has(:hang_up(acceptance)))
-      and (old @board.answer is not none or @board.status(from) == :won)
-      and cancels_all(old @board, @board.outbox, :accepted_elsewhere, apart_from: from)
-  }
-
-  claim if report is :refused_for_everyone(refusal) {
-    @board.answer == (old @board.answer else :refused_for_everyone(from, refusal))
-      and (old @board.answer is not none or @board.status(from) == :refused(refusal))
-      and cancels_all(old @board, @board.outbox, :refused_elsewhere, apart_from: from)
-  }
-
-  claim match report {
-    :refused(refusal) if was_ringing => @board.status(from) == :refused(refusal)
-    :redirected(_) if was_ringing and not is_in_time =>
-      @board.status(from) == :refused(Refusal { reason: :no_answer })
-    :redirected(_) if was_ringing => @board.status(from) is some(:redirected | :refused(_))
-    :accepted(_) | :refused_for_everyone(_) => true
-    else => moves_nobody(old @board, @board)
-  }
-
-  claim if is_ordinary and not is_in_time {
-    moves(old @board, @board, from, to: @board.status(from))
-  }
-
-  claim if report is :redirected(targets) and was_ringing {
-    adds_only(old @board, @board, targets)
-  } else {
-    adds_only(old @board, @board, []) and identical(@schedule, old @schedule)
-  }
-
-  claim if report is :redirected(targets) and was_ringing and is_in_time {
-    @has_followed(from, targets, old self) and @remembers(from, targets, old self)
-  } else {
-    identical(@redirects, old @redirects)
-  }
-
-  @board.record(from, :reported(report))
-  match report {
-    :progress(_) => {}
-    :accepted(session) => @board.accept(Acceptance { destination: from, session })
-    :redirected(targets) => @redirect(from, targets)
-    :refused(refusal) => @board.refuse(from, refusal)
-    :refused_for_everyone(refusal) => @board.refuse_for_everyone(from, refusal)
-  }
-}
-
-fn Call.invite_on_request(edit self, destination: Str, ring_for: TimeLimit?) {
-  claim only_invites(old @board, @board, apart_from: none)
-  claim if (old self).may_ring(destination) and not @is_cut_off() {
-    moves(old @board, @board, destination, to: :ringing)
-      and @board.outbox == old @board.outbox + [:invite(destination)]
-      and @requested == old @requested + [destination]
-  } else {
-    identical(self, old self)
-  }
-
-  if @board.answer is not none or @is_cut_off() { return }
-  if @board.was_invited(destination) or @fallback.has(destination) { return }
-  @requested = proof_only(@requested + [destination])
-  @board.add(destination, ring_for)
-  @board.record(destination, :rung_on_request)
-  invite(edit @board, edit @schedule, destination)
-}
-
-// Invites the next last resort that covers the reason, and returns whether there was one in time.
-fn Call.fall_back(edit self) -> Bool {
-  proved require @board.answer is none and (@is_cut_off() or not @is_worth_waiting())
-  claim @board.answer is none and cancels_exactly(old @board, @board, @board.outbox)
-  claim @falls_back_in_turn(old self) and @falls_back_for_the_right_reason(old self)
-  claim if result {
-    @has_fallen_back()
-      and not @is_out_of_time()
-      and @timers_left() < (old self).timers_left()
-      and makes_way(old @board, @board)
-  } else {
-    identical(self, old self) and @may_give_up(@best_refusal())
-  }
-
-  if @is_out_of_time() or not @fallback.has_any_left() { return false }
-  reason = @fallback.reason else reason_for(@best_refusal())
-  destination = @fallback.take_next(reason) else return false
-
-  // The search is over, so the stages that haven't started never will.
-  @board.cancel_all(:timed_out)
-  @schedule = Schedule.new([])
-  @board.record(destination, :last_resort(reason))
-  invite(edit @board, edit @schedule, destination)
-  true
-}
-
-// Returns the reason for falling back, from the answer that the search would have given.
-fn reason_for(answer: Answer) -> Reason {
-  if answer is :refused(_, refusal) { refusal.reason } else { :unavailable }
-}
-
-fn Call.best_refusal(self) -> Answer {
-  proved require @board.answer is none
-  claim is_most_useful(result, @board)
-
-  answer = best_refusal(@branches())
-
-  // With no refusal on offer, everyone invited would have redirected, and so would lead nowhere.
-  prove every destination: Text {
-    if answer is :nobody_invited and @board.was_invited(destination) {
-      @board.status(destination) == :redirected
-    }
-  }
-
-  answer
-}
-
-// Invites a destination and starts its timer, if it's still waiting.
-fn invite(edit board: Switchboard, edit schedule: Schedule, destination: Str) {
-  // Sums of times are clamped, but any time before a deadline has room for a timer after it.
-  proved require board.now + 1us > board.now
-  proved require schedule.agrees_with(board)
-  claim if (old schedule).times_everyone(old board) { schedule.times_everyone(board) }
-  claim schedule.agrees_with(board) and keeps_histories(old board, board)
-  claim only_invites(old board, board, apart_from: none)
-  claim cancels_exactly(old board, board, board.outbox)
-  claim schedule.timers_left() <= (old schedule).timers_left() + 1
-  claim if (old board).status(destination) == :waiting {
-    moves(old board, board, destination, to: :ringing)
-  } else {
-    identical(board, old board) and identical(schedule, old schedule)
-  }
-
-  if board.invite(destination) and board.roster.branches[destination].ring_for is some(limit) {
-    schedule.add_timeout(destination, board.now + limit)
-  }
-}
-
 // Whether these are all the actions that the call has issued, and its user has been given each one.
 pub spec fn Call.has_returned(self, actions: [Action]) -> Bool {
   @board.taken == actions and @is_settled()
@@ -632,71 +482,4 @@ pub spec fn Call.has_returned(self, actions: [Action]) -> Bool {
 pub spec fn Call.is_settled(self) -> Bool {
   is_in_time = @board.now < @deadline() and @board.now <= @cutoff()
   @board.outbox.is_empty() and (@board.answer is not none or is_in_time)
-}
-
-spec fn Call.has_fallen_back(self) -> Bool { @fallback.reason is not none }
-
-// Whether a last resort that has just been invited is in time and covers the reason, nobody else is
-// ringing, and no stage could still have started.
-spec fn Call.falls_back_in_turn(self, before: Call) -> Bool {
-  every resort: Text {
-    if before.holds(resort) and @board.was_invited(resort) {
-      @board.now < @deadline()
-        and @fallback.reason is some(reason)
-        and @fallback.covers(resort, reason)
-        and every other: Text {
-          if other != resort and @board.is_open(other) {
-            @board.status(other) == :waiting
-              and (before.has_no_stage(other) or @board.now >= before.cutoff())
-          }
-        }
-    }
-  }
-}
-
-// Whether a reason that has just been fixed is that of the search's most useful refusal, or is
-// `unavailable` because the search invited nobody.
-spec fn Call.falls_back_for_the_right_reason(self, before: Call) -> Bool {
-  if before.has_fallen_back() { return true }
-  reason = @fallback.reason else return true
-  is_offered = any by: Text {
-    any refusal: Refusal {
-      not @fallback.has(by) and offers(@board.status(by), refusal) and refusal.reason == reason
-    }
-  }
-
-  invited_nobody = every other: Text { @fallback.has(other) or not @board.was_invited(other) }
-  (is_offered or (invited_nobody and reason == :unavailable)) and every other: Text {
-    every refusal: Refusal {
-      if not @fallback.has(other) and offers(@board.status(other), refusal) {
-        reason.rank <= refusal.reason.rank
-      }
-    }
-  }
-}
-
-// Whether the deadline has come, or every last resort that covers the reason has been invited. If
-// the call never fell back, its answer is the search's, and so gives the reason.
-spec fn Call.may_give_up(self, answer: Answer) -> Bool {
-  reason: Reason = match (@fallback.reason, answer) {
-    (some(fixed), _) => fixed
-    (none, :refused(_, refusal)) => refusal.reason
-    (none, _) => :unavailable
-  }
-
-  @board.now >= @deadline() or every resort: Text {
-    if @fallback.covers(resort, reason) { @board.was_invited(resort) }
-  }
-}
-
-// Whether the rules that must always hold let a request invite a destination.
-spec fn Call.may_ring(self, destination: Str) -> Bool {
-  @board.answer is none
-    and not @board.was_invited(destination)
-    and not is_last_resort(@plan, destination)
-}
-
-// Whether a destination is a last resort that hasn't been invited.
-spec fn Call.holds(self, destination: Str) -> Bool {
-  @fallback.has(destination) and not @board.was_invited(destination)
 }
