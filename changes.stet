@@ -42,7 +42,7 @@ pub spec fn adds_only(before: Switchboard, after: Switchboard, named: [Text]) ->
 }
 
 // Whether every open branch stays open, unless its own time to ring is up.
-pub spec fn ends_no_branch(before: Switchboard, after: Switchboard) -> Bool {
+pub spec fn ends_only_by_timeout(before: Switchboard, after: Switchboard) -> Bool {
   every destination: Text {
     if before.is_open(destination) and not after.is_open(destination) {
       times_out(before, after, destination)

@@ -3,7 +3,7 @@
 // Following each branch's chain of parents wouldn't do. Two destinations that are rung side by side
 // and redirect to each other form a loop, though neither is the other's parent.
 
-part searching, proofs/forwarding
+part walking, proofs/forwarding
 
 pub type Redirects {
   senders_to: Map<Text, List<Text>> = Map(),
@@ -76,7 +76,7 @@ pub fn Redirects.add(edit self, from: Str, targets: Set<Text>) {
 pub fn Redirects.loops(self, from: Str, targets: [Text]) -> Set<Text> {
   claim every target in targets { result.has(target) == @leads(target, from) }
 
-  var upstream = Search.new(self, :upstream, from), loops = Set<Text>()
+  var upstream = Walk.new(self, :upstream, from), loops = Set<Text>()
   for at, target in targets {
     invariant every other in loops { @leads(other, from) }
     invariant every other in targets[..at] {

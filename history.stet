@@ -21,7 +21,7 @@ pub type Status =
   // It has been invited, whether or not it has reported any progress.
   | ringing
   | redirected
-  // It refused, or its redirect was held or led nowhere.
+  // It refused, or its redirect came too late, was held or led nowhere.
   | refused(Refusal)
   | canceled(CancelCause)
   | won

@@ -12,7 +12,7 @@ must terminate
 part call/redirecting, call/timing, call/falling_back, call/inviting, call/reporting, proofs/ringing
 
 import ./changes {
-  makes_way, adds_no_branch, adds_only, cancels_all, cancels_exactly, ends_no_branch,
+  makes_way, adds_no_branch, adds_only, cancels_all, cancels_exactly, ends_only_by_timeout,
   invites_nobody, keeps_ended, keeps_histories, moves, moves_nobody, only_invites, times_out,
   times_out_all_due,
 }
@@ -213,7 +213,7 @@ pub fn Call.report(edit self, now: Duration, from: Str, report: Report) -> List<
     fails NotInvited {
   spec earlier = (old self).answer()
   spec is_ordinary = report is :progress(_) | :redirected(_) | :refused(_)
-  spec is_in_time = (old self).has_time(from, at: max(now, old @board.now))
+  spec has_time_to_redirect = (old self).has_time_to_redirect(from, at: max(now, old @board.now))
 
   claim fails == not (old @board).issued().has(:invite(from))
   claim if fails { identical(self, old self) } else { @has_returned(old @board.taken + result) }
@@ -285,14 +285,18 @@ pub fn Call.report(edit self, now: Duration, from: Str, report: Report) -> List<
   }
 
   // A redirect that comes in time is followed and remembered, and no other report counts as one.
-  claim if report is :redirected(targets) and (old @board).status(from) == :ringing and is_in_time {
+  claim if report is :redirected(targets)
+      and (old @board).status(from) == :ringing
+      and has_time_to_redirect {
     @has_followed(from, targets, old self) and @remembers(from, targets, old self)
   } else {
     identical(@redirects, old @redirects)
   }
 
   // One that comes too late adds nobody, and its sender hasn't answered.
-  claim if report is :redirected(_) and (old @board).status(from) == :ringing and not is_in_time {
+  claim if report is :redirected(_)
+      and (old @board).status(from) == :ringing
+      and not has_time_to_redirect {
     @board.status(from) == :refused(Refusal { reason: :no_answer })
       and adds_only(old @board, @board, [])
   }
@@ -342,11 +346,13 @@ pub fn Call.report(edit self, now: Duration, from: Str, report: Report) -> List<
   if not @board.was_invited(from) { fail NotInvited { destination: from } }
 
   @board.set_time(now)
-  prove @has_time(from, at: @board.now) == is_in_time
+  prove @has_time_to_redirect(from, at: @board.now) == has_time_to_redirect
   @take_in(from, report)
   spec heard = self
   prove every resort: Text { heard.holds(resort) == (old self).holds(resort) }
-  prove if report is :redirected(targets) and (old @board).status(from) == :ringing and is_in_time {
+  prove if report is :redirected(targets)
+      and (old @board).status(from) == :ringing
+      and has_time_to_redirect {
     @has_followed(from, targets, old self) and @remembers(from, targets, old self)
   }
 
@@ -363,8 +369,8 @@ pub fn Call.ring(
   destination: Str,
   ring_for: TimeLimit? = none,
 ) -> List<Action> {
-  spec is_in_time = max(now, old @board.now) < (old self).cutoff()
-  spec is_granted = is_in_time and (old self).may_ring(destination)
+  spec is_before_cutoff = max(now, old @board.now) < (old self).cutoff()
+  spec is_granted = is_before_cutoff and (old self).may_ring(destination)
 
   claim @has_returned(old @board.taken + result) and @board.now == max(now, old @board.now)
   claim cancels_exactly(old @board, @board, result) and identical(@redirects, old @redirects)
@@ -384,7 +390,7 @@ pub fn Call.ring(
   // It buys no extra time, and takes none from anybody.
   claim @cancels_just_the_overdue(old self, result)
   claim if now >= @plan.give_up_after { @answer() is not none }
-  claim if is_in_time {
+  claim if is_before_cutoff {
     @ends_no_live_branch(old @board, apart_from: none)
   } else {
     cancels_all(old @board, result, :timed_out, apart_from: none)
@@ -480,6 +486,6 @@ pub spec fn Call.has_returned(self, actions: [Action]) -> Bool {
 // Whether the call has no actions left to hand over, and no answer that's overdue. It's like this
 // whenever its user has it, since each method claims `has_returned`.
 pub spec fn Call.is_settled(self) -> Bool {
-  is_in_time = @board.now < @deadline() and @board.now <= @cutoff()
-  @board.outbox.is_empty() and (@board.answer is not none or is_in_time)
+  may_keep_waiting = @board.now < @deadline() and @board.now <= @cutoff()
+  @board.outbox.is_empty() and (@board.answer is not none or may_keep_waiting)
 }

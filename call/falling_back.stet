@@ -9,14 +9,14 @@ fn Call.fall_back(edit self) -> Bool {
   claim @falls_back_in_turn(old self) and @falls_back_for_the_right_reason(old self)
   claim if result {
     @has_fallen_back()
-      and not @is_out_of_time()
+      and not @has_reached_deadline()
       and @timers_left() < (old self).timers_left()
       and makes_way(old @board, @board)
   } else {
     identical(self, old self) and @may_give_up(@best_refusal())
   }
 
-  if @is_out_of_time() or not @fallback.has_any_left() { return false }
+  if @has_reached_deadline() or not @fallback.has_any_left() { return false }
   reason = @fallback.reason else reason_for(@best_refusal())
   destination = @fallback.take_next(reason) else return false
 

@@ -3,22 +3,22 @@
 part of ringing
 
 fn Call.redirect(edit self, from: Str, targets: [Text]) {
-  spec is_in_time = (old self).has_time(from, at: old @board.now)
+  spec has_time_to_redirect = (old self).has_time_to_redirect(from, at: old @board.now)
 
   claim only_invites(old @board, @board, apart_from: from)
   claim adds_only(old @board, @board, targets)
-  claim if not is_in_time { moves(old @board, @board, from, to: @board.status(from)) }
+  claim if not has_time_to_redirect { moves(old @board, @board, from, to: @board.status(from)) }
   claim if (old @board).status(from) != :ringing { identical(self, old self) }
   claim cancels_exactly(old @board, @board, @board.outbox)
   claim if (old @board).status(from) == :ringing {
     @board.status(from) is some(:redirected | :refused(_))
   }
 
-  claim if (old @board).status(from) == :ringing and not is_in_time {
+  claim if (old @board).status(from) == :ringing and not has_time_to_redirect {
     @board.status(from) == :refused(Refusal { reason: :no_answer })
   }
 
-  claim if (old @board).status(from) == :ringing and is_in_time {
+  claim if (old @board).status(from) == :ringing and has_time_to_redirect {
     @has_followed(from, targets, old self) and @remembers(from, targets, old self)
   } else {
     identical(@redirects, old @redirects)
@@ -58,7 +58,7 @@ fn Call.redirect(edit self, from: Str, targets: [Text]) {
       }
     }
 
-    invariant @board.status(from) == :ringing and @has_time(from, at: @board.now)
+    invariant @board.status(from) == :ringing and @has_time_to_redirect(from, at: @board.now)
     invariant only_invites(old @board, @board, apart_from: none)
 
     forward = if loops.has(target) { Forward.looped } else { @forward(from, target) }
@@ -111,7 +111,7 @@ fn refusal_reason(forwards: [Forward]) -> Reason? {
 // Invites one target of a redirect at once, even if the plan has it in a later stage. Only a last
 // resort has to wait its turn.
 fn Call.forward(edit self, from: Str, target: Str) -> Forward {
-  proved require @board.status(from) == :ringing and @has_time(from, at: @board.now)
+  proved require @board.status(from) == :ringing and @has_time_to_redirect(from, at: @board.now)
   claim only_invites(old @board, @board, apart_from: none)
   claim @board.status(from) == :ringing
   claim match result {
@@ -142,7 +142,7 @@ fn Call.forward(edit self, from: Str, target: Str) -> Forward {
 }
 
 // Whether a time is before both the cutoff and the end of a destination's own `ring_for`.
-spec fn Call.has_time(self, destination: Text, at: Duration) -> Bool {
+spec fn Call.has_time_to_redirect(self, destination: Text, at: Duration) -> Bool {
   at < @cutoff() and not @board.has_rung_out(destination, by: at)
 }
 

@@ -5,7 +5,7 @@ part of ringing
 fn Call.take_in(edit self, from: Str, report: Report) {
   spec is_ordinary = report is :progress(_) | :redirected(_) | :refused(_)
   spec was_ringing = (old @board).status(from) == :ringing
-  spec is_in_time = (old self).has_time(from, at: old @board.now)
+  spec has_time_to_redirect = (old self).has_time_to_redirect(from, at: old @board.now)
 
   proved require @board.was_invited(from)
   claim cancels_exactly(old @board, @board, @board.outbox)
@@ -33,14 +33,14 @@ fn Call.take_in(edit self, from: Str, report: Report) {
 
   claim match report {
     :refused(refusal) if was_ringing => @board.status(from) == :refused(refusal)
-    :redirected(_) if was_ringing and not is_in_time =>
+    :redirected(_) if was_ringing and not has_time_to_redirect =>
       @board.status(from) == :refused(Refusal { reason: :no_answer })
     :redirected(_) if was_ringing => @board.status(from) is some(:redirected | :refused(_))
     :accepted(_) | :refused_for_everyone(_) => true
     else => moves_nobody(old @board, @board)
   }
 
-  claim if is_ordinary and not is_in_time {
+  claim if is_ordinary and not has_time_to_redirect {
     moves(old @board, @board, from, to: @board.status(from))
   }
 
@@ -50,7 +50,7 @@ fn Call.take_in(edit self, from: Str, report: Report) {
     adds_only(old @board, @board, []) and identical(@schedule, old @schedule)
   }
 
-  claim if report is :redirected(targets) and was_ringing and is_in_time {
+  claim if report is :redirected(targets) and was_ringing and has_time_to_redirect {
     @has_followed(from, targets, old self) and @remembers(from, targets, old self)
   } else {
     identical(@redirects, old @redirects)

@@ -41,7 +41,7 @@ fn Call.run_schedule(edit self) {
   claim keeps_ended(old @board, @board)
   claim cancels_exactly(old @board, @board, @board.outbox)
   claim adds_no_branch(old @board, @board)
-  claim ends_no_branch(old @board, @board)
+  claim ends_only_by_timeout(old @board, @board)
   claim times_out_all_due(old @board, @board)
   claim if not (old @schedule).has_timeout_by(@board.now) {
     only_invites(old @board, @board, apart_from: none)
@@ -78,7 +78,7 @@ fn Call.run_schedule(edit self) {
   spec timers = @schedule.timers_left()
   for at, destination in started {
     invariant cancels_exactly(old @board, @board, @board.outbox)
-    invariant adds_no_branch(old @board, @board) and ends_no_branch(old @board, @board)
+    invariant adds_no_branch(old @board, @board) and ends_only_by_timeout(old @board, @board)
     invariant @schedule.times_everyone(@board) and times_out_all_due(old @board, @board)
     invariant @schedule.timers_left() <= timers + at
     invariant every other: Text {
@@ -140,7 +140,7 @@ fn Call.cutoff(self) -> Duration {
 
 fn Call.is_cut_off(self) -> Bool { @board.now >= @cutoff() }
 
-fn Call.is_out_of_time(self) -> Bool { @board.now >= @plan.give_up_after }
+fn Call.has_reached_deadline(self) -> Bool { @board.now >= @plan.give_up_after }
 
 // Whether nobody is ringing, and no stage can invite anybody before the cutoff.
 fn Call.is_exhausted(self) -> Bool {

@@ -1,4 +1,4 @@
-// Searches the redirects, one at a time, so that two searches can take turns.
+// Walks along the redirects, one at a time, so that two walks can take turns to look for a loop.
 
 part of forwarding
 
@@ -7,7 +7,7 @@ type Way = upstream | downstream
 
 // It goes depth first, and takes the oldest redirect first. So upstream it climbs straight along
 // the way that the call came, however many others have redirected to the same places.
-type Search {
+type Walk {
   redirects: read Redirects,
   way: Way,
   start: Str,
@@ -29,28 +29,22 @@ type Search {
     }
   }
 
-fn Search.new(redirects: Redirects, way: Way, start: Str) -> Search {
+fn Walk.new(redirects: Redirects, way: Way, start: Str) -> Walk {
   proof neighbors_join(redirects, way, start, start)
   neighbors = redirects.neighbors(way, start)
   var found = Set<Text>()
   found.add(start)
-  Search {
-    redirects,
-    way,
-    start,
-    found,
-    to_try: if neighbors.is_empty() { [] } else { [neighbors] },
-  }
+  Walk { redirects, way, start, found, to_try: if neighbors.is_empty() { [] } else { [neighbors] } }
 }
 
-// Whether the target leads to where this search started. A second search sets out from the target,
+// Whether the target leads to where this walk started. A second walk sets out from the target,
 // and they take turns until they meet or either runs out, so one side may be huge at no cost.
-fn Search.meets(edit self, target: Str) -> Bool {
+fn Walk.meets(edit self, target: Str) -> Bool {
   proved require @way == :upstream
   claim result == @redirects.leads(target, @start)
 
   if @found.has(target) { return true }
-  var downstream = Search.new(@redirects, :downstream, target)
+  var downstream = Walk.new(@redirects, :downstream, target)
   loop {
     decreases (@unexplored(), @tries_left())
     invariant every other: Text { not (@found.has(other) and downstream.found.has(other)) }
@@ -68,7 +62,7 @@ fn Search.meets(edit self, target: Str) -> Bool {
 }
 
 // Follows one more redirect and returns its far end, or none if there's nothing left to find.
-fn Search.step(edit self) -> Str? {
+fn Walk.step(edit self) -> Str? {
   claim every other: Text {
     @found.has(other) == (result == other or (old @found).has(other))
   }
@@ -112,19 +106,19 @@ fn Redirects.neighbors(self, way: Way, destination: Str) -> [Text] {
   if @links(way).get(destination) is some(neighbors) { neighbors } else { [] }
 }
 
-spec fn Search.joins(self, other: Str) -> Bool { @redirects.joins(@way, @start, other) }
+spec fn Walk.joins(self, other: Str) -> Bool { @redirects.joins(@way, @start, other) }
 
 spec fn Redirects.joins(self, way: Way, start: Str, other: Str) -> Bool {
   if way is :upstream { @leads(other, start) } else { @leads(start, other) }
 }
 
-spec fn Search.knows_of(self, other: Text) -> Bool {
+spec fn Walk.knows_of(self, other: Text) -> Bool {
   @found.has(other) or any neighbors in @to_try { neighbors.has(other) }
 }
 
 // How many destinations that have neighbors are still to be found.
-spec fn Search.unexplored(self) -> Int {
+spec fn Walk.unexplored(self) -> Int {
   @redirects.links(@way).keys().count(destination => not @found.has(destination))
 }
 
-spec fn Search.tries_left(self) -> Int { @to_try.sum(neighbors => neighbors.size) }
+spec fn Walk.tries_left(self) -> Int { @to_try.sum(neighbors => neighbors.size) }
