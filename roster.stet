@@ -1,4 +1,4 @@
-// A call's branches, with counts that save a search through them after every report.
+// A call's branches, with counts that save going through them after every report.
 
 import ./history { Branch, Entry, Status }
 import ./plans { TimeLimit }

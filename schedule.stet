@@ -1,5 +1,7 @@
 // Keeps track of when destinations should start and stop ringing.
 
+part proofs/schedule
+
 import ./plans { Target }
 import ./switchboard { Switchboard }
 
@@ -87,6 +89,34 @@ pub fn Schedule.take_timed_out(edit self, now: Duration) -> List<Text> {
   // The next timeout isn't due, and no other is sooner.
   proof heap_root_is_minimum(@timeouts.items(), is_sooner)
   timed_out
+}
+
+// Whether `take_timed_out` would return this destination.
+pub fn Schedule.is_overdue(self, destination: Str, now: Duration) -> Bool {
+  claim result
+    == any timeout in @timeouts.items() { timeout.destination == destination and timeout.at <= now }
+
+  @is_overdue_under(0, destination, now)
+}
+
+// No timeout in the heap is sooner than its parent, so this stops wherever one isn't due. Looking
+// at them all would make each redirect slow in a wide call.
+fn Schedule.is_overdue_under(self, top: Int, destination: Str, now: Duration) -> Bool {
+  proved require top >= 0
+  claim result == any at, timeout in @timeouts.items() {
+    is_under(at, top) and timeout.destination == destination and timeout.at <= now
+  }
+
+  decreases max(@timeouts.size - top, 0)
+
+  proof subtree_is_in_order(@timeouts.items(), top)
+  timeout = @timeouts.unordered().get(top) else return false
+  if timeout.at > now { return false }
+
+  // allow(deep-input): each level doubles `top`, so this only goes as deep as the heap.
+  timeout.destination == destination
+    or @is_overdue_under(2 * top + 1, destination, now)
+    or @is_overdue_under(2 * top + 2, destination, now)
 }
 
 // Makes the next stage due, and keeps the gaps between it and the later ones.

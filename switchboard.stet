@@ -119,17 +119,6 @@ pub fn Switchboard.was_invited(self, destination: Str) -> Bool {
   @status(destination) is some(status) and status is not :waiting and status is not :skipped
 }
 
-// Whether a destination's time to ring is up, even if it hasn't been canceled yet.
-pub fn Switchboard.is_overdue(self, destination: Str) -> Bool {
-  require @roster.branches.has(destination)
-  claim result == @has_rung_out(destination, by: @now)
-
-  branch = @roster.branches[destination]
-  branch.ring_for is some(limit)
-    and branch.history.first_where(entry => entry.event is :invited) is some(invitation)
-    and @now >= invitation.at + limit
-}
-
 // Whether somebody has been invited, and nobody is ringing any more.
 pub fn Switchboard.has_fallen_silent(self) -> Bool {
   claim if result {

@@ -25,7 +25,7 @@ fn Call.redirect(edit self, from: Str, targets: [Text]) {
   }
 
   if @board.status(from) != :ringing { return }
-  if @is_cut_off() or @board.is_overdue(from) {
+  if @is_cut_off() or @schedule.is_overdue(from, @board.now) {
     @board.refuse(from, Refusal { reason: :no_answer })
     return
   }

@@ -21,6 +21,16 @@ test "a redirect that's just in time is followed" {
   expect call.next_due() == 29.999s
 }
 
+test "a redirect is late by its own sender's ring_for, however many others are overdue" {
+  targets = List.filled_by(20, n => Target { destination: "{n}", ring_for: (n * 7 % 10 + 1) * 1s })
+  var call = start(targets)
+  sender = each(targets)
+  now = each(0..=10) * 1s
+  is_in_time = sender.ring_for is some(limit) and now < limit
+  actions = call.report(now, sender.destination, :redirected(["home"]))
+  expect actions.has(:invite("home")) == is_in_time
+}
+
 test "a late refusal keeps its reason, and a late redirect counts as no answer" {
   var call = start_plan(choosy_plan)
   _ = call.report(1s, "desk", :refused(unavailable))
