@@ -1,6 +1,6 @@
 // A call's branches, with counts that save going through them after every report.
 
-import ./history { Branch, Entry, Status }
+import ./history { Branch, Entry, Event, Status }
 import ./plans { TimeLimit }
 
 pub type Roster {
@@ -32,10 +32,10 @@ pub fn Roster.set_status(edit self, destination: Str, take status: Status) {
   branch.status = status
 }
 
-pub fn Roster.record(edit self, destination: Str, take entry: Entry) {
+pub fn Roster.record(edit self, destination: Str, at: Duration, take event: Event) {
   require @branches.has(destination)
 
-  @branches[destination].history.push(entry)
+  @branches[destination].history.push(Entry { at, event })
 }
 
 pub fn Roster.record_all(edit self, destination: Str, take entries: List<Entry>) {

@@ -5,11 +5,14 @@ import ./changes {
   adds_no_branch, cancels_all, cancels_exactly, invites_nobody, keeps_histories, moves,
   moves_nobody, stopped,
 }
-import ./history { Entry, Event, Status }
-import ./messages { Acceptance, Action, Answer, CancelCause }
+import ./history { Entry, Event, Forward, Status }
+import ./messages { Acceptance, Action, Answer, CancelCause, Report }
 import ./plans { TimeLimit }
-import ./refusals { Refusal }
+import ./refusals { Reason, Refusal }
 import ./roster { Roster }
+
+// What led to an invitation. A redirect names its sender.
+pub type InviteCause = stage | redirect(Str) | request | fallback(Reason)
 
 pub type Switchboard {
   pub readonly now: Duration = 0s,
@@ -160,27 +163,29 @@ pub fn Switchboard.add(edit self, destination: Str, ring_for: TimeLimit?) {
   @roster.add(destination, ring_for)
 }
 
-pub fn Switchboard.record(edit self, destination: Str, take event: Event) {
-  require @roster.branches.has(destination)
-  proved require event is not :invited
+pub fn Switchboard.record_report(edit self, from: Str, report: Report) {
+  require @roster.branches.has(from)
   claim moves_nobody(old self, self)
-  claim @history(destination)
-    == (old self).history(destination) + [Entry { at: @now, event: old event }]
+  claim @history(from) == (old self).history(from) + [Entry { at: @now, event: :reported(report) }]
 
-  @roster.record(destination, Entry { at: @now, event })
+  @roster.record(from, @now, :reported(report))
 }
 
-// Looks the destination up only once, however many events there are.
-pub fn Switchboard.record_all(edit self, destination: Str, events: [Event]) {
-  require @roster.branches.has(destination)
-  proved require every event in events { event is not :invited }
+// Records what became of each target. It looks the sender up only once, however many there are.
+pub fn Switchboard.record_forwards(edit self, from: Str, targets: [Text], forwards: [Forward]) {
+  require @roster.branches.has(from) and forwards.size == targets.size
   claim moves_nobody(old self, self)
 
-  @roster.record_all(destination, events.map(event => Entry { at: @now, event }))
+  entries = List.filled_by(targets.size, i => Entry {
+    at: @now,
+    event: :forwarded_to(targets[i], forwards[i]),
+  })
+
+  @roster.record_all(from, entries)
 }
 
 // Invites a destination, if it's still waiting, and returns whether it was.
-pub fn Switchboard.invite(edit self, destination: Str) -> Bool {
+pub fn Switchboard.invite(edit self, destination: Str, cause: InviteCause) -> Bool {
   claim result == ((old self).status(destination) == :waiting)
   claim if result {
     moves(old self, self, destination, to: :ringing)
@@ -196,11 +201,22 @@ pub fn Switchboard.invite(edit self, destination: Str) -> Bool {
   }
 
   if @status(destination) != :waiting { return false }
+  if cause.event() is some(event) { @roster.record(destination, @now, event) }
   @rings_until = proof_only(@rings_until.with_entry(destination, @time_up(destination)))
   @roster.set_status(destination, :ringing)
   @outbox.push(:invite(destination))
-  @roster.record(destination, Entry { at: @now, event: :invited })
+  @roster.record(destination, @now, :invited)
   true
+}
+
+// Returns what a history says just before `invited`, if anything.
+fn InviteCause.event(self) -> Event? {
+  match self {
+    :stage => none
+    :redirect(sender) => :forwarded_from(sender)
+    :request => :rung_on_request
+    :fallback(reason) => :last_resort(reason)
+  }
 }
 
 // Withdraws an invitation, if it's still ringing.
@@ -215,7 +231,7 @@ pub fn Switchboard.cancel(edit self, destination: Str, cause: CancelCause) {
   if @status(destination) != :ringing { return }
   @roster.set_status(destination, :canceled(cause))
   @outbox.push(:cancel(destination, cause))
-  @record(destination, :canceled(cause))
+  @roster.record(destination, @now, :canceled(cause))
 }
 
 // Withdraws every invitation that's still ringing. It only visits the branches if there is one.
@@ -252,7 +268,7 @@ fn Switchboard.skip(edit self, destination: Str) {
 
   if @status(destination) != :waiting { return }
   @roster.set_status(destination, :skipped)
-  @record(destination, :skipped)
+  @roster.record(destination, @now, :skipped)
 }
 
 // Ends one branch, if it's still ringing.
@@ -303,12 +319,12 @@ pub fn Switchboard.accept(edit self, acceptance: Acceptance) {
   Acceptance { destination, session } = acceptance
   if @answer is none {
     @roster.set_status(destination, :won)
-    @record(destination, :won(session))
+    @roster.record(destination, @now, :won(session))
     @finish(:accepted(acceptance), :accepted_elsewhere)
   } else if @answer != :accepted(acceptance) {
     if @status(destination) != :won { @roster.set_status(destination, :hung_up) }
     @outbox.push(:hang_up(acceptance))
-    @record(destination, :hung_up(session))
+    @roster.record(destination, @now, :hung_up(session))
   }
 }
 

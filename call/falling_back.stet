@@ -23,8 +23,7 @@ fn Call.fall_back(edit self) -> Bool {
   // The search is over, so the stages that haven't started never will.
   @board.cancel_all(:timed_out)
   @schedule = Schedule.new([])
-  @board.record(destination, :last_resort(reason))
-  invite(edit @board, edit @schedule, destination)
+  invite(edit @board, edit @schedule, destination, :fallback(reason))
   true
 }
 

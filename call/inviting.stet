@@ -16,12 +16,11 @@ fn Call.invite_on_request(edit self, destination: Str, ring_for: TimeLimit?) {
   if @board.was_invited(destination) or @fallback.has(destination) { return }
   @requested = proof_only(@requested + [destination])
   @board.add(destination, ring_for)
-  @board.record(destination, :rung_on_request)
-  invite(edit @board, edit @schedule, destination)
+  invite(edit @board, edit @schedule, destination, :request)
 }
 
 // Invites a destination and starts its timer, if it's still waiting.
-fn invite(edit board: Switchboard, edit schedule: Schedule, destination: Str) {
+fn invite(edit board: Switchboard, edit schedule: Schedule, destination: Str, cause: InviteCause) {
   // Sums of times are clamped, but any time before a deadline has room for a timer after it.
   proved require board.now + 1us > board.now
   proved require schedule.agrees_with(board)
@@ -36,7 +35,8 @@ fn invite(edit board: Switchboard, edit schedule: Schedule, destination: Str) {
     identical(board, old board) and identical(schedule, old schedule)
   }
 
-  if board.invite(destination) and board.roster.branches[destination].ring_for is some(limit) {
+  if board.invite(destination, cause)
+      and board.roster.branches[destination].ring_for is some(limit) {
     schedule.add_timeout(destination, board.now + limit)
   }
 }

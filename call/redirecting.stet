@@ -40,7 +40,7 @@ fn Call.redirect(edit self, from: Str, targets: [Text]) {
 
   // The sender chooses how many targets there are, and may have chosen its own name. So nothing
   // here copies that name or looks it up, except to invite somebody.
-  var forwards = List<Forward>(), events = List<Event>(), reached = Set<Text>()
+  var forwards = List<Forward>(), reached = Set<Text>()
   for at, target in targets {
     invariant all_lead_somewhere(@board, @redirects)
     invariant keeps_histories(old @board, @board) and forwards.size == at
@@ -63,12 +63,11 @@ fn Call.redirect(edit self, from: Str, targets: [Text]) {
 
     forward = if loops.has(target) { Forward.looped } else { @forward(from, target) }
     if forward is not (:over_limit | :held) { reached.add(target) }
-    events.push(:forwarded_to(target, forward))
     forwards.push(forward)
   }
 
   @redirects.add(from, reached)
-  @board.record_all(from, events)
+  @board.record_forwards(from, targets, forwards)
 
   // The forwards tell the truth about the targets. Without these steps the proof is unsteady.
   prove every i, target in targets {
@@ -136,8 +135,7 @@ fn Call.forward(edit self, from: Str, target: Str) -> Forward {
     @board.add(target, @board.roster.branches[from].ring_for)
   }
 
-  @board.record(target, :forwarded_from(from))
-  invite(edit @board, edit @schedule, target)
+  invite(edit @board, edit @schedule, target, :redirect(from))
   :invited
 }
 

@@ -56,7 +56,7 @@ fn Call.take_in(edit self, from: Str, report: Report) {
     identical(@redirects, old @redirects)
   }
 
-  @board.record(from, :reported(report))
+  @board.record_report(from, report)
   match report {
     :progress(_) => {}
     :accepted(session) => @board.accept(Acceptance { destination: from, session })

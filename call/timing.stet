@@ -87,7 +87,7 @@ fn Call.run_schedule(edit self) {
       }
     }
 
-    invite(edit @board, edit @schedule, destination)
+    invite(edit @board, edit @schedule, destination, :stage)
   }
 
   prove @has_fallen_back() or @schedule.follows(@plan.targets, @board)
