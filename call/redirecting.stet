@@ -30,71 +30,26 @@ fn Call.redirect(edit self, from: Str, targets: [Text]) {
     return
   }
 
-  prove every resort: Text {
-    if @holds(resort) { not @redirects.leads(resort, from) }
-  } by {
-    forwarding.chain_has_first_step(@redirects, resort, from)
-  }
+  @follow(from, targets)
+}
 
-  loops = @redirects.loops(from, targets)
+fn Call.follow(edit self, from: Str, targets: [Text]) {
+  proved require @board.status(from) == :ringing and @has_time_to_redirect(from, at: @board.now)
+  claim @has_followed(from, targets, old self) and @remembers(from, targets, old self)
+  claim only_invites(old @board, @board, apart_from: from)
+    and adds_only(old @board, @board, targets)
+  claim cancels_exactly(old @board, @board, @board.outbox)
 
-  // The sender chooses how many targets there are, and may have chosen its own name. So nothing
-  // here copies that name or looks it up, except to invite somebody.
-  var forwards = List<Forward>(), reached = Set<Text>()
-  for at, target in targets {
-    invariant all_lead_somewhere(@board, @redirects)
-    invariant keeps_histories(old @board, @board) and forwards.size == at
-    invariant every other: Text {
-      reached.has(other)
-        == (targets[..at].has(other) and (@board.was_invited(other) or loops.has(other)))
-    }
-
-    invariant every i in 0..at {
-      match forwards[i] {
-        :looped => loops.has(targets[i])
-        :held => not loops.has(targets[i]) and @holds(targets[i])
-        :over_limit => not loops.has(targets[i]) and @has_no_room_for(targets[i])
-        :invited | :already_invited => not loops.has(targets[i]) and @board.was_invited(targets[i])
-      }
-    }
-
-    invariant @board.status(from) == :ringing and @has_time_to_redirect(from, at: @board.now)
-    invariant only_invites(old @board, @board, apart_from: none)
-
-    forward = if loops.has(target) { Forward.looped } else { @forward(from, target) }
-    if forward is not (:over_limit | :held) { reached.add(target) }
-    forwards.push(forward)
-  }
-
-  @redirects.add(from, reached)
+  forwards = @forward_all(from, targets)
   @board.record_forwards(from, targets, forwards)
-
-  // The forwards tell the truth about the targets. Without these steps the proof is unsteady.
-  prove every i, target in targets {
-    is_loop = (old @redirects).leads(target, from)
-    (forwards[i] is :looped) == is_loop
-      and (forwards[i] is :held) == (old self).holds(target)
-      and (forwards[i] is :invited | :already_invited)
-        == (@board.was_invited(target) and not is_loop)
-  }
-
-  prove forwards.has(:looped) == any_loops(targets, from, old @redirects)
-  prove forwards.has(:held) == any_is_held(targets, old self)
-  prove (forwards.has(:invited) or forwards.has(:already_invited))
-    == any_goes_on(targets, from, old self, @board)
-  prove targets.is_empty() or forwards.has(forwards[0])
+  @redirects.add(from, reached(targets, forwards))
+  spec forwarded = @board
+  proof forwards_sum_up(forwards, targets, from, old self, forwarded)
   match refusal_reason(forwards) {
     some(reason) => @board.refuse(from, Refusal { reason })
     none => {
-      spec before = @board
       @board.hand_over(from)
-      prove every target in targets {
-        if before.was_invited(target) and not (old @redirects).leads(target, from) {
-          all_lead_somewhere(@board, @redirects)
-        }
-      } by {
-        target_carries_on(before, @board, old @redirects, @redirects, from, target)
-      }
+      proof some_target_carries_on(forwarded, @board, old @redirects, @redirects, from, targets)
     }
   }
 }
@@ -105,6 +60,59 @@ fn refusal_reason(forwards: [Forward]) -> Reason? {
   if forwards.has(:invited) or forwards.has(:already_invited) { return none }
   if forwards.has(:looped) { return :forwarding_loop }
   if forwards.has(:over_limit) { :forwarding_limit } else { :not_found }
+}
+
+// Returns the targets that count toward loops.
+fn reached(targets: [Text], forwards: [Forward]) -> Set<Text> {
+  require forwards.size == targets.size
+  claim every other: Text {
+    result.has(other) == any at, target in targets {
+      target == other and forwards[at] is not (:over_limit | :held)
+    }
+  }
+
+  var counted = Set<Text>()
+  for at, target in targets {
+    if forwards[at] is not (:over_limit | :held) { counted.add(target) }
+  }
+
+  counted
+}
+
+// Returns what became of each target. The sender chooses how many there are, and may have chosen
+// its own name. So nothing in the loop copies that name or looks it up, except to invite somebody.
+fn Call.forward_all(edit self, from: Str, targets: [Text]) -> List<Forward> {
+  proved require @board.status(from) == :ringing and @has_time_to_redirect(from, at: @board.now)
+  claim describes(result, targets, from, old self, @board)
+  claim every at, target in targets {
+    if result[at] is :over_limit { @has_no_room_for(target) }
+  }
+
+  claim only_invites(old @board, @board, apart_from: none)
+    and adds_only(old @board, @board, targets)
+  claim cancels_exactly(old @board, @board, @board.outbox)
+
+  proof no_held_forward_loops(self, from)
+  loops = @redirects.loops(from, targets)
+  var forwards = List<Forward>()
+  for at, target in targets {
+    invariant all_lead_somewhere(@board, @redirects)
+    invariant keeps_histories(old @board, @board) and forwards.size == at
+    invariant @board.status(from) == :ringing and @has_time_to_redirect(from, at: @board.now)
+    invariant only_invites(old @board, @board, apart_from: none)
+    invariant every i in 0..at {
+      match forwards[i] {
+        :looped => loops.has(targets[i])
+        :held => not loops.has(targets[i]) and @holds(targets[i])
+        :over_limit => not loops.has(targets[i]) and @has_no_room_for(targets[i])
+        :invited | :already_invited => not loops.has(targets[i]) and @board.was_invited(targets[i])
+      }
+    }
+
+    forwards.push(if loops.has(target) { :looped } else { @forward(from, target) })
+  }
+
+  forwards
 }
 
 // Invites one target of a redirect at once, even if the plan has it in a later stage. Only a last
@@ -163,6 +171,23 @@ spec fn Call.has_followed(self, from: Str, targets: [Text], before: Call) -> Boo
       or before.redirects.leads(target, from)
       or before.holds(target)
       or @has_no_room_for(target)
+  }
+}
+
+// Whether the forwards tell the truth about a redirect's targets.
+spec fn describes(
+  forwards: [Forward],
+  targets: [Text],
+  from: Str,
+  before: Call,
+  board: Switchboard,
+) -> Bool {
+  forwards.size == targets.size and every at, target in targets {
+    is_loop = before.redirects.leads(target, from)
+    (forwards[at] is :looped) == is_loop
+      and (forwards[at] is :held) == before.holds(target)
+      and (forwards[at] is :invited | :already_invited)
+        == (board.was_invited(target) and not is_loop)
   }
 }
 
