@@ -213,7 +213,7 @@ pub fn Call.report(edit self, now: Duration, from: Str, report: Report) -> List<
     fails NotInvited {
   spec earlier = (old self).answer()
   spec is_ordinary = report is :progress(_) | :redirected(_) | :refused(_)
-  spec has_time_to_redirect = (old self).has_time_to_redirect(from, at: max(now, old @board.now))
+  spec was_ringing = (old @board).status(from) == :ringing
 
   claim fails == not (old @board).issued().has(:invite(from))
   claim if fails { identical(self, old self) } else { @has_returned(old @board.taken + result) }
@@ -266,16 +266,11 @@ pub fn Call.report(edit self, now: Duration, from: Str, report: Report) -> List<
   claim if succeeds { cancels_exactly(old @board, @board, result) }
   claim if succeeds and earlier is none and report is :accepted(_) { @board.status(from) == :won }
 
-  // An ordinary refusal ends its own branch, and so does a redirect.
-  claim if (old @board).status(from) == :ringing {
-    match report {
-      :refused(refusal) => @board.status(from) == :refused(refusal)
-      :redirected(_) => @board.status(from) is some(:redirected | :refused(_))
-      else => true
-    }
-  }
+  // An ordinary refusal ends its own branch.
+  claim if report is :refused(refusal) and was_ringing { @board.status(from) == :refused(refusal) }
 
-  // Before the cutoff they end no other, whatever else is due, and progress ends none at all.
+  // Before the cutoff, a refusal or a redirect ends no other branch, whatever else is due, and
+  // progress ends none at all.
   claim if max(now, old @board.now) < (old self).cutoff() {
     match report {
       :refused(_) | :redirected(_) => @ends_no_live_branch(old @board, apart_from: from)
@@ -284,35 +279,19 @@ pub fn Call.report(edit self, now: Duration, from: Str, report: Report) -> List<
     }
   }
 
-  // A redirect that comes in time is followed and remembered, and no other report counts as one.
-  claim if report is :redirected(targets)
-      and (old @board).status(from) == :ringing
-      and has_time_to_redirect {
-    @has_followed(from, targets, old self) and @remembers(from, targets, old self)
+  // A redirect is followed if it comes in time, and ends its sender's branch either way. No other
+  // report adds a branch.
+  claim if report is :redirected(targets) and was_ringing {
+    @has_handled_redirect(from, targets, old self)
   } else {
-    identical(@redirects, old @redirects)
-  }
-
-  // One that comes too late adds nobody, and its sender hasn't answered.
-  claim if report is :redirected(_)
-      and (old @board).status(from) == :ringing
-      and not has_time_to_redirect {
-    @board.status(from) == :refused(Refusal { reason: :no_answer })
-      and adds_only(old @board, @board, [])
+    @follows_no_redirect(old self)
   }
 
   // Whoever asks for a last resort hasn't answered, whomever else they name and whenever they ask.
   claim if report is :redirected(targets)
-      and (old @board).status(from) == :ringing
+      and was_ringing
       and any_is_waiting_last_resort(targets, old self) {
     @board.status(from) == :refused(Refusal { reason: :no_answer })
-  }
-
-  // No stranger is rung. Only a redirect adds a branch, and only for a destination that it names.
-  claim if report is :redirected(targets) and (old @board).status(from) == :ringing {
-    adds_only(old @board, @board, targets)
-  } else {
-    adds_only(old @board, @board, [])
   }
 
   // The caller waits for just as long as somebody is ringing, or a stage can still invite somebody.
@@ -346,14 +325,13 @@ pub fn Call.report(edit self, now: Duration, from: Str, report: Report) -> List<
   if not @board.was_invited(from) { fail NotInvited { destination: from } }
 
   @board.set_time(now)
-  prove @has_time_to_redirect(from, at: @board.now) == has_time_to_redirect
+  prove @has_time_to_redirect(from, at: @board.now)
+    == (old self).has_time_to_redirect(from, at: @board.now)
   @take_in(from, report)
   spec heard = self
   prove every resort: Text { heard.holds(resort) == (old self).holds(resort) }
-  prove if report is :redirected(targets)
-      and (old @board).status(from) == :ringing
-      and has_time_to_redirect {
-    @has_followed(from, targets, old self) and @remembers(from, targets, old self)
+  prove if report is :redirected(targets) and was_ringing {
+    @has_handled_redirect(from, targets, old self)
   }
 
   @catch_up()

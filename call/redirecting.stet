@@ -3,34 +3,24 @@
 part of ringing
 
 fn Call.redirect(edit self, from: Str, targets: [Text]) {
-  spec has_time_to_redirect = (old self).has_time_to_redirect(from, at: old @board.now)
-
   claim only_invites(old @board, @board, apart_from: from)
-  claim adds_only(old @board, @board, targets)
-  claim if not has_time_to_redirect { moves(old @board, @board, from, to: @board.status(from)) }
-  claim if (old @board).status(from) != :ringing { identical(self, old self) }
   claim cancels_exactly(old @board, @board, @board.outbox)
   claim if (old @board).status(from) == :ringing {
-    @board.status(from) is some(:redirected | :refused(_))
-  }
-
-  claim if (old @board).status(from) == :ringing and not has_time_to_redirect {
-    @board.status(from) == :refused(Refusal { reason: :no_answer })
-  }
-
-  claim if (old @board).status(from) == :ringing and has_time_to_redirect {
-    @has_followed(from, targets, old self) and @remembers(from, targets, old self)
+    @has_handled_redirect(from, targets, old self)
   } else {
-    identical(@redirects, old @redirects)
+    identical(self, old self)
+  }
+
+  claim if not (old self).has_time_to_redirect(from, at: @board.now) {
+    moves(old @board, @board, from, to: @board.status(from))
   }
 
   if @board.status(from) != :ringing { return }
   if @is_cut_off() or @schedule.is_overdue(from, @board.now) {
     @board.refuse(from, Refusal { reason: :no_answer })
-    return
+  } else {
+    @follow(from, targets)
   }
-
-  @follow(from, targets)
 }
 
 fn Call.follow(edit self, from: Str, targets: [Text]) {
@@ -145,6 +135,22 @@ fn Call.forward(edit self, from: Str, target: Str) -> Forward {
 
   invite(edit @board, edit @schedule, target, :redirect(from))
   :invited
+}
+
+// Whether a redirect that came in time has been followed and remembered, and has added no branch
+// that it didn't name. One that came too late adds nobody, and its sender hasn't answered.
+spec fn Call.has_handled_redirect(self, from: Str, targets: [Text], before: Call) -> Bool {
+  if before.has_time_to_redirect(from, at: @board.now) {
+    @has_followed(from, targets, before)
+      and @remembers(from, targets, before)
+      and adds_only(before.board, @board, targets)
+  } else {
+    @board.status(from) == :refused(Refusal { reason: :no_answer }) and @follows_no_redirect(before)
+  }
+}
+
+spec fn Call.follows_no_redirect(self, before: Call) -> Bool {
+  identical(@redirects, before.redirects) and adds_only(before.board, @board, [])
 }
 
 // Whether a time is before both the cutoff and the end of a destination's own `ring_for`.

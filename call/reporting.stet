@@ -5,7 +5,6 @@ part of ringing
 fn Call.take_in(edit self, from: Str, report: Report) {
   spec is_ordinary = report is :progress(_) | :redirected(_) | :refused(_)
   spec was_ringing = (old @board).status(from) == :ringing
-  spec has_time_to_redirect = (old self).has_time_to_redirect(from, at: old @board.now)
 
   proved require @board.was_invited(from)
   claim cancels_exactly(old @board, @board, @board.outbox)
@@ -33,27 +32,17 @@ fn Call.take_in(edit self, from: Str, report: Report) {
 
   claim match report {
     :refused(refusal) if was_ringing => @board.status(from) == :refused(refusal)
-    :redirected(_) if was_ringing and not has_time_to_redirect =>
-      @board.status(from) == :refused(Refusal { reason: :no_answer })
-    :redirected(_) if was_ringing => @board.status(from) is some(:redirected | :refused(_))
+    :redirected(targets) if was_ringing => @has_handled_redirect(from, targets, old self)
     :accepted(_) | :refused_for_everyone(_) => true
     else => moves_nobody(old @board, @board)
   }
 
-  claim if is_ordinary and not has_time_to_redirect {
+  claim if is_ordinary and not (old self).has_time_to_redirect(from, at: @board.now) {
     moves(old @board, @board, from, to: @board.status(from))
   }
 
-  claim if report is :redirected(targets) and was_ringing {
-    adds_only(old @board, @board, targets)
-  } else {
-    adds_only(old @board, @board, []) and identical(@schedule, old @schedule)
-  }
-
-  claim if report is :redirected(targets) and was_ringing and has_time_to_redirect {
-    @has_followed(from, targets, old self) and @remembers(from, targets, old self)
-  } else {
-    identical(@redirects, old @redirects)
+  claim if not (report is :redirected(_) and was_ringing) {
+    @follows_no_redirect(old self) and identical(@schedule, old @schedule)
   }
 
   @board.record_report(from, report)
