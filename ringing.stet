@@ -69,6 +69,40 @@ pub unique type Call {
   // The destinations that were rung on request.
   requested: ProofOnly<List<Text>> = proof_only([]),
 }
+  // What `advance`, `report`, `ring` and `abandon` all promise comes first. These claims can't name
+  // a parameter or a result, so each of the four also claims `has_moved_on`.
+  //
+  // Nobody is invited after the final answer.
+  claim every pub method {
+    if (old self).answer() is not none { invites_nobody(old @board, @board) }
+  }
+
+  // The caller waits for just as long as somebody is ringing, or a stage can still invite somebody,
+  // and never past the deadline.
+  claim every pub method except [abandon] {
+    if succeeds { (@answer() is none) == @is_worth_waiting() }
+  }
+
+  claim every pub method except [abandon] {
+    if succeeds and @board.now >= @deadline() { @answer() is not none }
+  }
+
+  // A last resort takes the call from nobody, and only for the reason that the search ended with.
+  claim every pub method except [abandon] {
+    @falls_back_in_turn(old self) and @falls_back_for_the_right_reason(old self)
+  }
+
+  // That reason stays fixed, and so does the plan.
+  claim every method {
+    old @fallback.reason is none or @fallback.reason == old @fallback.reason
+  }
+
+  claim every method { identical(@plan, old @plan) }
+
+  // Nothing that's in a history is ever changed or lost.
+  claim every method { keeps_histories(old @board, @board) }
+
+  // The schedule has a timeout for everyone who is ringing for a limited time, and no wrong one.
   claim @schedule.agrees_with(@board)
   claim @schedule.times_everyone(@board)
 
@@ -126,15 +160,6 @@ pub unique type Call {
     <= @plan.targets.size + @plan.last_resorts.size + @unplanned + @requested.size
   claim if @plan.max_unplanned is some(limit) { @unplanned <= limit }
   claim every method except [ring, invite_on_request] { @requested == old @requested }
-  claim every method { identical(@plan, old @plan) }
-
-  // The reason for falling back stays fixed.
-  claim every method {
-    old @fallback.reason is none or @fallback.reason == old @fallback.reason
-  }
-
-  // Nothing that's in a history is ever changed or lost.
-  claim every method { keeps_histories(old @board, @board) }
 
 // Nobody is invited until the first `advance` or `ring`.
 pub fn Call.new(take plan: Plan) -> Call {
@@ -166,36 +191,9 @@ pub fn Call.new(take plan: Plan) -> Call {
 
 // Does whatever has come due by `now`.
 pub fn Call.advance(edit self, now: Duration) -> List<Action> {
-  claim @has_returned(old @board.taken + result) and @board.now == max(now, old @board.now)
-  claim cancels_exactly(old @board, @board, result) and identical(@redirects, old @redirects)
-  claim if now >= @plan.give_up_after { @answer() is not none }
-  claim if now >= (old self).cutoff() {
-    cancels_all(old @board, result, :timed_out, apart_from: none)
-  }
-
-  claim if (old self).answer() is not none { invites_nobody(old @board, @board) }
-  claim adds_no_branch(old @board, @board)
-
-  // The caller waits for just as long as somebody is ringing, or a stage can still invite somebody.
-  claim (@answer() is none) == @is_worth_waiting()
-
-  // Before the cutoff, a branch only ends if its own time is up, or no stage can ever invite it.
-  claim if max(now, old @board.now) < (old self).cutoff() {
-    @ends_no_live_branch(old @board, apart_from: none)
-  }
-
-  // No refusal is forgotten, and if this ends the call, the caller hears the most useful one.
-  claim keeps_ended(old @board, @board)
-  claim if (old self).answer() is none and @answer() is some(answer) {
-    is_most_useful(answer, @board)
-  }
-
-  // A last resort takes the call from nobody, and the caller isn't refused while one could take it.
-  claim @falls_back_in_turn(old self) and @falls_back_for_the_right_reason(old self)
-  claim if (old self).answer() is none and @answer() is some(answer) { @may_give_up(answer) }
-
-  // Everyone whose time is up is canceled, and nobody else.
-  claim @cancels_just_the_overdue(old self, result)
+  claim @has_moved_on(old self, now, result)
+  claim @ends_just_what_is_due(old self, result) and @refuses_fairly(old self)
+  claim adds_no_branch(old @board, @board) and identical(@redirects, old @redirects)
 
   // Following `next_due()` gets somewhere.
   claim if (old self).next_due() is some(due) and now >= due {
@@ -216,21 +214,20 @@ pub fn Call.report(edit self, now: Duration, from: Str, report: Report) -> List<
   spec was_ringing = (old @board).status(from) == :ringing
 
   claim fails == not (old @board).issued().has(:invite(from))
-  claim if fails { identical(self, old self) } else { @has_returned(old @board.taken + result) }
-  claim if succeeds { @board.now == max(now, old @board.now) }
-  claim if succeeds and now >= @plan.give_up_after { @answer() is not none }
+  claim if fails { identical(self, old self) } else { @has_moved_on(old self, now, result) }
+  claim if is_ordinary { @refuses_fairly(old self) }
 
   // Every report goes into its sender's history, even if that branch has ended.
   claim if succeeds {
     @board.history(from).get((old @board).history(from).size)
-      == Entry { at: max(now, old @board.now), event: :reported(report) }
+      == Entry { at: @board.now, event: :reported(report) }
   }
 
   // The first acceptance wins, and any other is hung up.
   claim if succeeds and report is :accepted(session) {
     acceptance = Acceptance { destination: from, session }
     if earlier is none {
-      @answer() == :accepted(acceptance)
+      @answer() == :accepted(acceptance) and @board.status(from) == :won
     } else {
       earlier == :accepted(acceptance) or result.has(:hang_up(acceptance))
     }
@@ -253,7 +250,7 @@ pub fn Call.report(edit self, now: Duration, from: Str, report: Report) -> List<
   }
 
   // So does any other report, once the cutoff has come.
-  claim if succeeds and now >= (old self).cutoff() and is_ordinary {
+  claim if succeeds and @board.now >= (old self).cutoff() and is_ordinary {
     cancels_all(
       old @board,
       result,
@@ -262,20 +259,26 @@ pub fn Call.report(edit self, now: Duration, from: Str, report: Report) -> List<
     )
   }
 
-  // Only a destination that's ringing is canceled, and never one as it wins.
-  claim if succeeds { cancels_exactly(old @board, @board, result) }
-  claim if succeeds and earlier is none and report is :accepted(_) { @board.status(from) == :won }
-
   // An ordinary refusal ends its own branch.
   claim if report is :refused(refusal) and was_ringing { @board.status(from) == :refused(refusal) }
 
   // Before the cutoff, a refusal or a redirect ends no other branch, whatever else is due, and
   // progress ends none at all.
-  claim if max(now, old @board.now) < (old self).cutoff() {
+  claim if @board.now < (old self).cutoff() {
     match report {
       :refused(_) | :redirected(_) => @ends_no_live_branch(old @board, apart_from: from)
       :progress(_) => @ends_no_live_branch(old @board, apart_from: none)
       :accepted(_) | :refused_for_everyone(_) => true
+    }
+  }
+
+  // Unless something else has come due, an ordinary refusal ends no branch but its own, and those
+  // that no stage can ever invite.
+  claim if report is :refused(_) and (old self).next_due() is some(due) and @board.now < due {
+    every other: Text {
+      if other != from and (old @board).is_open(other) {
+        @board.is_open(other) or @was_ruled_out(other)
+      }
     }
   }
 
@@ -293,34 +296,6 @@ pub fn Call.report(edit self, now: Duration, from: Str, report: Report) -> List<
       and any_is_waiting_last_resort(targets, old self) {
     @board.status(from) == :refused(Refusal { reason: :no_answer })
   }
-
-  // The caller waits for just as long as somebody is ringing, or a stage can still invite somebody.
-  claim if succeeds { (@answer() is none) == @is_worth_waiting() }
-
-  // No ordinary report erases a refusal. If one ends the call, the caller hears the most useful.
-  claim if is_ordinary { keeps_ended(old @board, @board) }
-  claim if is_ordinary and earlier is none and @answer() is some(answer) {
-    is_most_useful(answer, @board)
-  }
-
-  // A last resort takes the call from nobody, and the caller isn't refused while one could take it.
-  claim @falls_back_in_turn(old self) and @falls_back_for_the_right_reason(old self)
-  claim if is_ordinary and earlier is none and @answer() is some(answer) { @may_give_up(answer) }
-
-  // Unless something else has come due, an ordinary refusal ends no branch but its own, and those
-  // that no stage can ever invite.
-  claim if report is :refused(_)
-      and (old self).next_due() is some(due)
-      and max(now, old @board.now) < due {
-    every other: Text {
-      if other != from and (old @board).is_open(other) {
-        @board.is_open(other) or @was_ruled_out(other)
-      }
-    }
-  }
-
-  // Nobody is invited after the final answer.
-  claim if earlier is not none { invites_nobody(old @board, @board) }
 
   if not @board.was_invited(from) { fail NotInvited { destination: from } }
 
@@ -347,11 +322,10 @@ pub fn Call.ring(
   destination: Str,
   ring_for: TimeLimit? = none,
 ) -> List<Action> {
-  spec is_before_cutoff = max(now, old @board.now) < (old self).cutoff()
-  spec is_granted = is_before_cutoff and (old self).may_ring(destination)
+  spec is_granted = (old self).may_ring(destination, at: max(now, old @board.now))
 
-  claim @has_returned(old @board.taken + result) and @board.now == max(now, old @board.now)
-  claim cancels_exactly(old @board, @board, result) and identical(@redirects, old @redirects)
+  claim @has_moved_on(old self, now, result)
+  claim @ends_just_what_is_due(old self, result) and @refuses_fairly(old self)
 
   // The destination is invited, unless it's too late or a rule forbids it.
   claim if is_granted {
@@ -362,30 +336,7 @@ pub fn Call.ring(
 
   // No stranger is rung, and the request uses up none of the room for redirects.
   claim adds_only(old @board, @board, [destination]) and @unplanned == old @unplanned
-  claim @requested.size <= old @requested.size + 1
-  claim if (old self).answer() is not none { invites_nobody(old @board, @board) }
-
-  // It buys no extra time, and takes none from anybody.
-  claim @cancels_just_the_overdue(old self, result)
-  claim if now >= @plan.give_up_after { @answer() is not none }
-  claim if is_before_cutoff {
-    @ends_no_live_branch(old @board, apart_from: none)
-  } else {
-    cancels_all(old @board, result, :timed_out, apart_from: none)
-  }
-
-  // The caller waits for just as long as somebody is ringing, or a stage can still invite somebody.
-  claim (@answer() is none) == @is_worth_waiting()
-
-  // No refusal is forgotten, and if this ends the call, the caller hears the most useful one.
-  claim keeps_ended(old @board, @board)
-  claim if (old self).answer() is none and @answer() is some(answer) {
-    is_most_useful(answer, @board)
-  }
-
-  // A last resort takes the call from nobody, and the caller isn't refused while one could take it.
-  claim @falls_back_in_turn(old self) and @falls_back_for_the_right_reason(old self)
-  claim if (old self).answer() is none and @answer() is some(answer) { @may_give_up(answer) }
+  claim @requested.size <= old @requested.size + 1 and identical(@redirects, old @redirects)
 
   @board.set_time(now)
   @invite_on_request(destination, ring_for)
@@ -412,10 +363,9 @@ pub fn Call.ring(
 
 // Ends the call because the caller has left. It does nothing if there's a final answer already.
 pub fn Call.abandon(edit self, now: Duration) -> List<Action> {
-  claim @has_returned(old @board.taken + result) and @board.now == max(now, old @board.now)
+  claim @has_moved_on(old self, now, result)
   claim @answer() == ((old self).answer() else :abandoned) and invites_nobody(old @board, @board)
   claim cancels_all(old @board, result, :abandoned, apart_from: none)
-  claim cancels_exactly(old @board, @board, result)
 
   @board.set_time(now)
   if @board.answer is none { @board.finish(:abandoned, cause: :abandoned) }
@@ -454,6 +404,14 @@ pub fn Call.branches(self) -> List<Branch> { @board.roster.branches.values() }
 
 pub fn Call.branch(self, destination: Str) -> read Branch? {
   @board.roster.branches.get(destination)
+}
+
+// Whether the call has come to this time, unless it had already passed it, and these are all of its
+// new actions, with a cancellation for just those whom it has canceled.
+spec fn Call.has_moved_on(self, before: Call, now: Duration, actions: [Action]) -> Bool {
+  @board.now == max(now, before.board.now)
+    and @has_returned(before.board.taken + actions)
+    and cancels_exactly(before.board, @board, actions)
 }
 
 // Whether these are all the actions that the call has issued, and its user has been given each one.

@@ -4,7 +4,7 @@ part of ringing
 
 fn Call.invite_on_request(edit self, destination: Str, ring_for: TimeLimit?) {
   claim only_invites(old @board, @board, apart_from: none)
-  claim if (old self).may_ring(destination) and not @is_cut_off() {
+  claim if (old self).may_ring(destination, at: @board.now) {
     moves(old @board, @board, destination, to: :ringing)
       and @board.outbox == old @board.outbox + [:invite(destination)]
       and @requested == old @requested + [destination]
@@ -41,9 +41,11 @@ fn invite(edit board: Switchboard, edit schedule: Schedule, destination: Str, ca
   }
 }
 
-// Whether the rules that must always hold let a request invite a destination.
-spec fn Call.may_ring(self, destination: Str) -> Bool {
-  @board.answer is none
+// Whether a request comes before the cutoff, and the rules that must always hold let it invite a
+// destination.
+spec fn Call.may_ring(self, destination: Str, at: Duration) -> Bool {
+  at < @cutoff()
+    and @board.answer is none
     and not @board.was_invited(destination)
     and not is_last_resort(@plan, destination)
 }

@@ -4,27 +4,17 @@ part of ringing
 
 fn Call.catch_up(edit self) {
   claim @board.answer is not none or not @is_cut_off()
-  claim if (old self).is_cut_off() {
-    cancels_all(old @board, @board.outbox, :timed_out, apart_from: none)
-  }
-
-  claim keeps_ended(old @board, @board)
+  claim @ends_just_what_is_due(old self, @board.outbox) and @refuses_fairly(old self)
   claim cancels_exactly(old @board, @board, @board.outbox)
-  claim if old @board.answer is none and @board.answer is some(answer) {
-    is_most_useful(answer, @board) and @may_give_up(answer)
-  }
-
   claim @falls_back_in_turn(old self) and @falls_back_for_the_right_reason(old self)
   claim adds_no_branch(old @board, @board)
   claim (@board.answer is none) == @is_worth_waiting()
-  claim if not (old self).is_cut_off() { @ends_no_live_branch(old @board, apart_from: none) }
   claim if not (old self).is_cut_off() and not (old @schedule).has_timeout_by(@board.now) {
     only_invites(old @board, @board, apart_from: none) or every destination: Text {
       @board.status(destination) == (old @board).status(destination) or @was_ruled_out(destination)
     }
   }
 
-  claim @cancels_just_the_overdue(old self, @board.outbox)
   claim if old @board.answer is not none { identical(self, old self) }
   claim if (old self).next_due() is some(due) and @board.now >= due {
     @timers_left() < (old self).timers_left()
@@ -186,6 +176,13 @@ spec fn Call.may_move_stages(self) -> Bool {
 
 spec fn Call.was_ruled_out(self, destination: Str) -> Bool {
   @board.status(destination) == :skipped and @has_no_stage(destination)
+}
+
+// Whether everyone whose time is up is canceled, and nobody else is. Before the cutoff, no other
+// branch ends either, unless no stage can ever invite it.
+spec fn Call.ends_just_what_is_due(self, before: Call, actions: [Action]) -> Bool {
+  @cancels_just_the_overdue(before, actions)
+    and (@board.now >= before.cutoff() or @ends_no_live_branch(before.board, apart_from: none))
 }
 
 // Whether every open branch stays open, apart from one at most, those that are canceled because
