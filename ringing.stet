@@ -9,7 +9,8 @@ pub module
 must only panic explicitly
 must terminate
 
-part call/redirecting, call/timing, call/falling_back, call/inviting, call/reporting, proofs/ringing
+// The private methods are in these parts, each with the spec functions on its subject.
+part call/inviting, call/reporting, call/redirecting, call/timing, call/falling_back, proofs/ringing
 
 import ./changes {
   makes_way, adds_no_branch, adds_only, cancels_all, cancels_exactly, ends_only_by_timeout,
@@ -69,9 +70,8 @@ pub unique type Call {
   // The destinations that were rung on request.
   requested: ProofOnly<List<Text>> = proof_only([]),
 }
-  // What `advance`, `report`, `ring` and `abandon` all promise comes first. These claims can't name
-  // a parameter or a result, so each of the four also claims `has_moved_on`.
-  //
+  // The first claims are what `advance`, `report` and `ring` all promise, and `abandon` too unless
+  // it's excepted. They can't name a parameter or a result, so all four also claim `has_moved_on`.
   // Nobody is invited after the final answer.
   claim every pub method {
     if (old self).answer() is not none { invites_nobody(old @board, @board) }
@@ -101,6 +101,8 @@ pub unique type Call {
 
   // Nothing that's in a history is ever changed or lost.
   claim every method { keeps_histories(old @board, @board) }
+
+  // The other claims keep the fields in step, for the proofs to build on.
 
   // The schedule has a timeout for everyone who is ringing for a limited time, and no wrong one.
   claim @schedule.agrees_with(@board)
@@ -361,7 +363,8 @@ pub fn Call.ring(
   @board.take_actions()
 }
 
-// Ends the call because the caller has left. It does nothing if there's a final answer already.
+// Ends the call because the caller has left. It does nothing if there's a final answer already, so
+// after an acceptance it's for you to end the winner's session.
 pub fn Call.abandon(edit self, now: Duration) -> List<Action> {
   claim @has_moved_on(old self, now, result)
   claim @answer() == ((old self).answer() else :abandoned) and invites_nobody(old @board, @board)
@@ -420,7 +423,7 @@ pub spec fn Call.has_returned(self, actions: [Action]) -> Bool {
 }
 
 // Whether the call has no actions left to hand over, and no answer that's overdue. It's like this
-// whenever its user has it, since each method claims `has_returned`.
+// whenever its user has it, since `new` claims `has_returned`, and the others `has_moved_on`.
 pub spec fn Call.is_settled(self) -> Bool {
   may_keep_waiting = @board.now < @deadline() and @board.now <= @cutoff()
   @board.outbox.is_empty() and (@board.answer is not none or may_keep_waiting)

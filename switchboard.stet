@@ -58,7 +58,8 @@ pub type Switchboard {
     every destination: Text { not @is_open(destination) }
   }
 
-  // A destination's time to ring runs from the invitation that's in its history.
+  // A destination's time to ring runs from the invitation that's in its history. That's why no
+  // method lets its caller choose an event to record.
   claim every destination: Text {
     (@rings_until.get(destination) is not none) == @was_invited(destination)
   }

@@ -97,12 +97,10 @@ spec fn Call.falls_back_for_the_right_reason(self, before: Call) -> Bool {
 // Whether no refusal is forgotten, and a call that has just ended gives the caller the most useful
 // one, with no last resort left that could have taken the call.
 spec fn Call.refuses_fairly(self, before: Call) -> Bool {
-  keeps_ended(before.board, @board)
-    and if before.answer() is none and @answer() is some(answer) {
-      is_most_useful(answer, @board) and @may_give_up(answer)
-    } else {
-      true
-    }
+  if not keeps_ended(before.board, @board) { return false }
+  if before.answer() is not none { return true }
+  answer = @answer() else return true
+  is_most_useful(answer, @board) and @may_give_up(answer)
 }
 
 // Whether the deadline has come, or every last resort that covers the reason has been invited. If

@@ -44,31 +44,6 @@ fn Call.follow(edit self, from: Str, targets: [Text]) {
   }
 }
 
-// Returns the reason if a redirect counts as a refusal, or none if it hands the call on.
-fn refusal_reason(forwards: [Forward]) -> Reason? {
-  if forwards.has(:held) { return :no_answer }
-  if forwards.has(:invited) or forwards.has(:already_invited) { return none }
-  if forwards.has(:looped) { return :forwarding_loop }
-  if forwards.has(:over_limit) { :forwarding_limit } else { :not_found }
-}
-
-// Returns the targets that count toward loops.
-fn reached(targets: [Text], forwards: [Forward]) -> Set<Text> {
-  require forwards.size == targets.size
-  claim every other: Text {
-    result.has(other) == any at, target in targets {
-      target == other and forwards[at] is not (:over_limit | :held)
-    }
-  }
-
-  var counted = Set<Text>()
-  for at, target in targets {
-    if forwards[at] is not (:over_limit | :held) { counted.add(target) }
-  }
-
-  counted
-}
-
 // Returns what became of each target. The sender chooses how many there are, and may have chosen
 // its own name. So nothing in the loop copies that name or looks it up, except to invite somebody.
 fn Call.forward_all(edit self, from: Str, targets: [Text]) -> List<Forward> {
@@ -135,6 +110,31 @@ fn Call.forward(edit self, from: Str, target: Str) -> Forward {
 
   invite(edit @board, edit @schedule, target, :redirect(from))
   :invited
+}
+
+// Returns the reason if a redirect counts as a refusal, or none if it hands the call on.
+fn refusal_reason(forwards: [Forward]) -> Reason? {
+  if forwards.has(:held) { return :no_answer }
+  if forwards.has(:invited) or forwards.has(:already_invited) { return none }
+  if forwards.has(:looped) { return :forwarding_loop }
+  if forwards.has(:over_limit) { :forwarding_limit } else { :not_found }
+}
+
+// Returns the targets that count toward loops.
+fn reached(targets: [Text], forwards: [Forward]) -> Set<Text> {
+  require forwards.size == targets.size
+  claim every other: Text {
+    result.has(other) == any at, target in targets {
+      target == other and forwards[at] is not (:over_limit | :held)
+    }
+  }
+
+  var counted = Set<Text>()
+  for at, target in targets {
+    if forwards[at] is not (:over_limit | :held) { counted.add(target) }
+  }
+
+  counted
 }
 
 // Whether a redirect that came in time has been followed and remembered, and has added no branch
