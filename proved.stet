@@ -61,7 +61,11 @@ pub fn whole_call(plan: Plan, inputs: [Input]) -> Transcript {
   while call.next_due() is some(due) {
     decreases call.timers_left()
     invariant call.has_returned(sent) and call.deadline() == plan.give_up_after
+
+    // `next_due()` is never past the deadline.
     invariant waited_until <= plan.give_up_after
+
+    // Advancing takes back nothing that was sent.
     invariant every acceptance in accepted {
       sent.has(:answer(:accepted(acceptance))) or sent.has(:hang_up(acceptance))
     }

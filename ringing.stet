@@ -72,6 +72,7 @@ pub unique type Call {
 }
   // The first claims are what `advance`, `report` and `ring` all promise, and `abandon` too unless
   // it's excepted. They can't name a parameter or a result, so all four also claim `has_moved_on`.
+  //
   // Nobody is invited after the final answer.
   claim every pub method {
     if (old self).answer() is not none { invites_nobody(old @board, @board) }
@@ -103,7 +104,7 @@ pub unique type Call {
   claim every method { keeps_histories(old @board, @board) }
 
   // The other claims keep the fields in step, for the proofs to build on.
-
+  //
   // The schedule has a timeout for everyone who is ringing for a limited time, and no wrong one.
   claim @schedule.agrees_with(@board)
   claim @schedule.times_everyone(@board)

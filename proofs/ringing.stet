@@ -8,6 +8,7 @@ proof fn no_held_forward_loops(call: Call, from: Text) {
   claim every resort: Text {
     if call.holds(resort) { not call.redirects.leads(resort, from) }
   } by {
+    // A chain from the last resort would begin with a redirect of its own.
     forwarding.chain_has_first_step(call.redirects, resort, from)
   }
 }
