@@ -91,32 +91,33 @@ pub fn Schedule.take_timed_out(edit self, now: Duration) -> List<Text> {
   timed_out
 }
 
-// Whether `take_timed_out` would return this destination.
+// Whether `take_timed_out` would return this destination. No timeout in the heap is sooner than its
+// parent, so this only looks under those that are due, and a redirect stays quick in a wide call.
 pub fn Schedule.is_overdue(self, destination: Str, now: Duration) -> Bool {
   claim result
     == any timeout in @timeouts.items() { timeout.destination == destination and timeout.at <= now }
 
-  @is_overdue_under(0, destination, now)
-}
+  heap = @timeouts.unordered()
+  var index = 0, to_visit = Deque<Int>()
+  while index < heap.size {
+    decreases heap.size - index
+    invariant index >= 0 and is_frontier(to_visit.items(), heap, index, now)
+    invariant every i, timeout in heap {
+      if i < index and timeout.at <= now { timeout.destination != destination }
+    }
 
-// No timeout in the heap is sooner than its parent, so this stops wherever one isn't due. Looking
-// at them all would make each redirect slow in a wide call.
-fn Schedule.is_overdue_under(self, top: Int, destination: Str, now: Duration) -> Bool {
-  proved require top >= 0
-  claim result == any at, timeout in @timeouts.items() {
-    is_under(at, top) and timeout.destination == destination and timeout.at <= now
+    if heap[index].at <= now {
+      if heap[index].destination == destination { return true }
+      to_visit.push_back(2 * index + 1)
+      to_visit.push_back(2 * index + 2)
+    }
+
+    next = to_visit.pop_front() else heap.size
+    proof none_is_due_between(heap, index, next, now)
+    index = next
   }
 
-  decreases max(@timeouts.size - top, 0)
-
-  proof subtree_is_in_order(@timeouts.items(), top)
-  timeout = @timeouts.unordered().get(top) else return false
-  if timeout.at > now { return false }
-
-  // allow(deep-input): each level doubles `top`, so this only goes as deep as the heap.
-  timeout.destination == destination
-    or @is_overdue_under(2 * top + 1, destination, now)
-    or @is_overdue_under(2 * top + 2, destination, now)
+  false
 }
 
 // Makes the next stage due, and keeps the gaps between it and the later ones.

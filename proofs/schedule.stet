@@ -1,24 +1,30 @@
-// Lemmas about the heap of timeouts.
+// Why `is_overdue` misses no timeout that's due.
 
 part of schedule
 
-// Whether a position in a binary heap is `top`, or one of its descendants.
-spec fn is_under(at: Int, top: Int) -> Bool {
-  claim if result { at >= top }
-  claim if top == 0 and at >= 0 { result }
-  decreases max(at, 0)
+// Whether the queue is in rising order, and has all the children beyond `index` of the timeouts
+// before it that are due.
+spec fn is_frontier(queue: [Int], heap: [Timeout], index: Int, now: Duration) -> Bool {
+  is_rising = every later in 0..queue.size {
+    index < queue[later] <= 2 * index and every sooner in 0..later { queue[sooner] < queue[later] }
+  }
 
-  at == top or (at > 0 and is_under((at - 1) / 2, top))
+  is_rising and every child in 1..heap.size {
+    if index < child <= 2 * index and heap[(child - 1) / 2].at <= now { queue.has(child) }
+  }
 }
 
-// A subtree is its top and its two children's subtrees, and nothing in it is sooner than its top.
-proof fn subtree_is_in_order(heap: [Timeout], top: Int) {
-  require is_heap(heap, is_sooner) and top >= 0
-  claim every at in 0..heap.size {
-    is_under(at, top) == (at == top or is_under(at, 2 * top + 1) or is_under(at, 2 * top + 2))
+proof fn none_is_due_between(heap: [Timeout], index: Int, next: Int, now: Duration) {
+  require is_heap(heap, is_sooner) and index >= 0
+  require every child in 1..heap.size {
+    if index < child < next and child <= 2 * index + 2 { heap[(child - 1) / 2].at > now }
   }
 
-  claim every at in 0..heap.size {
-    if is_under(at, top) { heap[top].at <= heap[at].at }
+  claim every i in 0..heap.size {
+    if index < i < next { heap[i].at > now }
   }
+
+  decreases max(next - index, 0)
+
+  if next > index { none_is_due_between(heap, index, next - 1, now) }
 }
