@@ -1,10 +1,17 @@
 # ringing
-Forks one invitation to many destinations, side by side or in stages. It follows redirects, finds forwarding loops, cancels the losers, hangs up late acceptances, and falls back on last resorts such as voicemail. When nobody accepts, it chooses the most useful refusal.
+This Stet package rings several destinations for one caller, side by side or in stages: a desk, then a phone, and then a whole team. It follows redirects, finds forwarding loops, cancels the losers, hangs up late acceptances, and falls back on last resorts such as voicemail. When nobody accepts, it chooses the most useful refusal for the caller.
 
-The package sends nothing and reads no clock, so it suits a phone call as well as a request for help. You tell a `Call` what happened and when, and it returns the actions to carry out, in order.
+The package sends nothing and reads no clock, so it suits a request for help as well as a phone call. You tell a `Call` what happened and when, and it returns the actions for you to carry out, in order.
 
-## Using it
-Add this folder to your program with `stet add DIR local/ringing`.
+## A first call
+Run these commands in an empty folder, with the path of this package's folder in place of `DIR`.
+
+```sh
+stet new . tool empty
+stet add DIR local/ringing
+```
+
+Replace src/main.stet with this program.
 
 ```stet
 import local/ringing { Action, Call, Plan, Target }
@@ -31,19 +38,31 @@ fn send(actions: [Action]) {
 }
 ```
 
-demo/main.stet has a whole loop to start from, and prints each branch's history. Build it with `stet build demo/main.stet -o tmp/demo`, and run `tmp/demo`.
+Then `stet run` prints these lines.
 
-| Call | What it does |
+```text
+invite desk
+invite phone
+invite home
+cancel desk (accepted_elsewhere)
+answer the caller: accepted by home on kitchen
+hang up desk on handset
+```
+
+## Running a call
+A real program waits for a destination's report or for `next_due()`, whichever comes first. It then calls `report` or `advance`, sends the actions that it gets back, and waits again. demo/main.stet has that loop for you to start from. To see it run, use `stet run demo/main.stet` in this folder.
+
+| Method | What it does |
 |-|-|
-| `Call.new(plan)` | Sets up a call. Nobody is invited until the first `advance` or `ring`. |
-| `advance(now)` | Starts the stages and cancels the branches that have come due. |
-| `next_due()` | Says when to `advance` next, or none once the caller has an answer. Ask again after each report or `ring`. |
-| `report(now, from, report)` | Takes in a destination's report, and then advances. It fails with `NotInvited`, and changes nothing, if `from` wasn't invited. |
-| `ring(now, destination, ring_for)` | Invites one more destination, and then advances. `ring_for` is optional. |
-| `abandon(now)` | Ends the call because the caller has left. |
-| `answer()` | Returns the final answer, if there is one yet. |
-| `fallback_reason()` | Says why the search failed, once a last resort has been invited. |
-| `branches()`, `branch(destination)` | Return each branch's status, and its history with times (history.stet). |
+| `Call.new(plan)` | It sets up a call, and invites nobody until the first `advance` or `ring`. plans.stet describes the plan's fields. |
+| `advance(now)` | It starts the stages and cancels the branches that have come due. |
+| `next_due()` | It says when to `advance` next, or returns none once the caller has an answer. Ask again after each report or `ring`. |
+| `report(now, from, report)` | It takes in a destination's report, and then advances. |
+| `ring(now, destination, ring_for)` | It invites one more destination, and then advances. `ring_for` is optional. |
+| `abandon(now)` | It ends the call because the caller has left. |
+| `answer()` | It returns the final answer, if there is one yet. |
+| `fallback_reason()` | It says why the call fell back, once a last resort has been invited. |
+| `branches()`, `branch(destination)` | They return each destination's *branch*, which has its status and its history (history.stet). |
 
 | Type | Its cases |
 |-|-|
@@ -51,32 +70,28 @@ demo/main.stet has a whole loop to start from, and prints each branch's history.
 | `Action` | `invite(destination)`, `cancel(destination, cause)`, `hang_up(acceptance)`, `answer(answer)` |
 | `Answer` | `accepted(acceptance)`, `refused(destination, refusal)`, `refused_for_everyone(destination, refusal)`, `nobody_invited`, `abandoned` |
 
-- **`now` is the time since the call began,** such as `Clock.monotonic() - began`.
-- **Keep the call after its final answer,** and go on passing it reports for as long as they can arrive. That's how late acceptances get hung up.
-- **Catch `NotInvited`** when reports come from a network, and carry on with the call.
-- **Give each destination one spelling.** They're compared byte for byte.
-- **A session** is any text that tells apart two devices behind one destination, like SIP's To tag. Use `""` if there can only be one, and it's left out when printed, as in "accepted by desk".
-- **What you print stays on one line.** Where a report, action, answer, acceptance, event or `NotInvited` prints a destination, a session or news, each control character (U+0000 to U+001F, and U+007F to U+009F), U+2028 and U+2029 is escaped, as in `invite home\u{a}boss`. Nothing else is, not even a backslash. The values themselves stay byte for byte as they came, so take care if you print one yourself.
-- **If you can't deliver an invitation,** report that as a refusal, with `:unavailable` or `:failed`.
-- **If you don't trust the destinations,** set the plan's `max_unplanned`. It limits how many new destinations redirects may add, and by default there's no limit. Limit the length of names too, since each destination that a redirect reaches keeps a copy of the sender's.
+`now` is the time since the call began, such as `Clock.monotonic() - began`. A *session* is any text that tells apart two devices behind one destination, like SIP's To tag, and you can use `""` if there's only one. If you can't deliver an invitation, report that as a refusal, with `:unavailable` or `:failed`.
 
 ## How a call goes
-**Stages.** Targets with the same `delay` are invited together, and each rings for its `ring_for`, or else until the call ends. When everyone invited so far has stopped ringing, the next stage starts at once, and later ones move up by as much. Set the plan's `keep_delays` to make them wait. At `give_up_after`, everyone still ringing is canceled and the caller is answered.
+### Stages
+Targets with the same `delay` are invited together, and each rings for its `ring_for`, if it has one. When everyone invited so far has stopped ringing, the next stage starts at once, and later ones move up by as much. Set the plan's `keep_delays` to make them wait. No stage moves up until somebody has been invited.
 
-Without last resorts, the caller is answered sooner if nobody is ringing and no stage can start before that deadline, and whoever was waiting is skipped. Until then, a redirect or `ring` can still invite them. Unless `ring` has invited somebody, the first stage doesn't move up, so a plan that begins at or after its deadline is answered by the first `advance`.
+The plan's `give_up_after` is the call's *deadline*, when everyone still ringing is canceled and the caller is answered. Without last resorts, the caller is answered sooner if nobody is ringing and no stage can start before the deadline. Whoever was waiting is then skipped, but until then a redirect or `ring` can still invite them.
 
-**Redirects.** Their destinations are invited at once, apart from last resorts and those that have been invited before. A destination whose own redirects lead back to the sender is recorded as a loop. A redirect that comes at or after the end of its sender's `ring_for` isn't followed, whether or not you've advanced to that time. A sender that's still ringing then ends as refused (`no_answer`), with no cancellation.
+### Redirects
+A redirect's destinations are invited at once, apart from last resorts and those that have been invited before. One from outside the plan gets a fresh `ring_for` as long as its sender's. One whose own redirects lead back to the sender is recorded as a loop.
 
-**Refusals.** When nobody accepts, the caller gets the refusal whose reason comes first here, along with its `detail`. A destination that ran out of time counts as `no_answer`.
+### Acceptances and refusals
+While the caller is waiting, any destination that was invited can accept, even if it has refused, redirected or been canceled since.
+
+When nobody accepts, the caller gets the refusal whose reason comes first here, along with its `detail`. That's the one that leaves the best chance on another try. A destination that ran out of time counts as `no_answer`.
 1. The caller can mend it: `needs_credentials`, `unsupported`.
 2. Somebody is there, or may be later: `busy`, `declined`, `no_answer`, `unavailable`.
 3. Something broke on the way: `failed`, `forwarding_loop`, `forwarding_limit`.
 4. Trying again won't help: `forbidden`, `not_found`.
 
-NOTES.md has the finer points.
-
-## Voicemail and other last resorts
-Voicemail answers instantly, so as a target it would take calls from people. List it in `last_resorts` instead, and it's only invited when nobody else is ringing and no stage can still start.
+### Voicemail and other last resorts
+Voicemail answers instantly, so as a target it would take calls from people. List it in `last_resorts` instead.
 
 ```stet
 import local/ringing { Action, Call, LastResort, Plan, Target }
@@ -104,15 +119,15 @@ fn send(actions: [Action]) {
 }
 ```
 
-**The search** is the targets, whoever you `ring` before the call falls back, and their redirects. It ends when nobody is ringing and no stage can still start, or at `fall_back_after`, which cuts it off as the deadline would. Set that if anyone may ring until the deadline, or there will be no time left for a last resort. It's ignored if there are none.
+The *search* is all the ringing before the call falls back: the targets, whoever you `ring`, and their redirects. It ends when nobody is ringing and no stage can still start. If the plan has last resorts, `fall_back_after` also cuts it off, as the deadline would.
 
-**The reason** is that of the search's most useful refusal, or `unavailable` if it invited nobody, and it then stays fixed. A last resort is only tried if its `covers` has that reason. By default that's every reason but the two that the caller can mend.
+The *reason* for falling back is that of the search's most useful refusal, or `unavailable` if it invited nobody. A last resort is only tried if its `covers` has that reason. By default, it covers every reason but the two that the caller can mend.
 
-**Falling back.** The last resorts are invited one at a time, in order, whenever nobody is ringing before the deadline. If none is left, the caller gets the most useful refusal from all the branches. The first acceptance still wins, even from somebody who was canceled to make way. A refusal for everyone, or the caller's leaving, still ends the call at once.
+The last resorts are invited one at a time, in order, whenever nobody is ringing before the deadline. No stage starts any more, though a redirect or `ring` can still invite a target that was waiting. A refusal for everyone, or the caller's leaving, ends the call without them.
 
-**A redirect never invites a last resort.** One that's waiting is recorded as `held`, and the sender ends at once as refused (`no_answer`), whatever becomes of the redirect's other destinations, which are invited as usual. A last resort's own redirects are followed until the deadline or the end of its `ring_for`, and can invite a target whose stage never started.
+A redirect to a last resort that's waiting is recorded as `held`, and its other destinations are invited as usual.
 
-## Ringing one more destination
+### Ringing one more destination
 A sleeping phone may wake a few seconds into a call, and only then give you its address. `ring` invites it at once, though neither the plan nor a redirect has named it.
 
 ```stet
@@ -135,74 +150,86 @@ fn send(actions: [Action]) {
 }
 ```
 
-**It's a branch like any other,** with "rung on request" just before "invited" in its history. If it stops ringing and nobody else is, the next stage moves up as usual, even the first. A new destination goes at the end of the branches, and `max_unplanned` neither counts it nor stops it. A target can be rung ahead of its stage, and keeps its place and the plan's `ring_for`, whatever you pass.
+The destination gets a branch like any other, with "rung on request" just before "invited" in its history. `max_unplanned` neither counts it nor stops it. You can also ring a target ahead of its stage, and it keeps its place and the plan's `ring_for`, whatever you pass.
 
-**The request comes first,** and then the call does whatever has come due by `now`. It works after the call has fallen back too, and the reason stays as it was.
+A request is *turned down* if the destination has been invited before or is a last resort, or if the caller has an answer. So is one that comes at or after the deadline, or at or after `fall_back_after` if that has yet to end the search. Such a request leaves no trace, and the call only advances.
 
-**Sometimes it leaves no trace,** and the call only advances:
-- It buys no extra time, so it's too late at or after the deadline, or `fall_back_after` if that applies and the search is still on.
-- Nobody is invited twice, or once the caller has an answer.
-- A last resort still waits for its turn.
+### Printing
+You can print reports, actions, answers, acceptances, events and `NotInvited` to a log. In their destinations, sessions and news, each control character (U+0000 to U+001F, and U+007F to U+009F), U+2028 and U+2029 is escaped, as in `invite home\u{a}boss`.
 
-## Speed
-A call with 100,000 branches, last resorts or requests to `ring` takes well under a second in all. The slow case is a redirect where many earlier ones lead to its sender, and many lead on from its target, as when one huge team forwards both to itself and to another. 1,000 of those take 0.04 s, and 10,000 take about five seconds.
+## What can surprise you
+**In any call**
+- You have to keep the call after its final answer, and go on passing it reports for as long as they can arrive. That's how late acceptances get hung up.
+- `abandon` does nothing after an acceptance, so you must end the winner's session yourself.
+- `report` fails with `NotInvited`, and changes nothing, if its sender wasn't invited. Catch that when reports come from a network, and carry on with the call.
+- Destinations are compared byte for byte, so give each one a single spelling.
+- A target that was reported `unavailable` can't be rung when it wakes, since it has been invited once.
+- A plan with no targets doesn't wait for `ring`, and nor does one whose first stage is too late to start. Unless you've already rung somebody, the first `advance` falls back or answers `nobody_invited`.
+
+**With last resorts**
+- A branch with no `ring_for` can keep a last resort out until the deadline. That includes one from `ring`, even after the call has fallen back. It also includes a destination that several senders forward to, which takes its first sender's `ring_for`. Setting `fall_back_after` leaves time for the first last resort, but doesn't limit what's rung after that.
+- `fall_back_after` ends the search even if no last resort covers the reason, and the caller is then answered.
+- A last resort that doesn't cover the reason can't be reached at all, even by a redirect or `ring`.
+- A last resort's refusal can outrank a person's, since the answer is chosen from all the branches. If the desk is `busy` and voicemail `needs_credentials`, the caller only hears of voicemail.
+
+**With many destinations, or ones that you don't trust**
+- Redirects have no limit by default. A destination can add new names until the deadline, and so can a loop that changes its spelling each time round. Set the plan's `max_unplanned` to limit how many they add.
+- Every report is kept, so `max_unplanned` doesn't limit memory. Limit the number and the size of reports yourself. Limit the length of names too, since each destination that a redirect reaches keeps a copy of the sender's.
+- Finding loops can be slow, though a call with 100,000 branches, last resorts or requests otherwise takes well under a second in all. A redirect is slow if many earlier ones lead to its sender and many lead on from its target, as when one huge team forwards both to itself and to another. 1,000 of those took 0.04 s, and 10,000 took about 5 s. When each redirect named a team of 1,000, just 2,000 destinations took about 25 s.
+- Printing a whole `Branch` is outside the promise of one line. So is printing a destination, a session or news yourself, since the values stay byte for byte as they came.
+- Backslashes aren't escaped, so a name that spells out `\u{a}` prints the same as one with a line feed.
 
 ## What's proved
 These hold for any plan, any requests to `ring` and any reports from invited destinations, in any order and at any times. The claims are in proved.stet and ringing.stet, on the type in switchboard.stet, and for printing in messages.stet and history.stet.
 
-The *cutoff* is the deadline, or `fall_back_after` if that applies and the call hasn't fallen back yet. A target that's waiting is *too late* once the call has fallen back. Before that, it's too late if its stage is due at or after the cutoff and can't move up. Stages can't move up with `keep_delays`, or until somebody has been invited.
-
-**The final answer**
-- If you keep advancing to `next_due()`, the call ends, and the caller gets exactly one final answer. `next_due()` is none just when there's an answer, and is never past the cutoff.
-- After each `advance`, `ring` or report, the caller is still waiting just if somebody is ringing, or a target is waiting and isn't too late. Only hang-ups follow the final answer.
+**The promises in SPEC.md**
+- The caller gets exactly one final answer, if you keep advancing to `next_due()`. Only hang-ups follow it.
 - The first acceptance that comes while the caller is waiting wins. Every other one is hung up, and the winning session never is.
-- A refusal for everyone that comes while the caller is waiting is the final answer, and nobody is invited after it.
-- When a call runs out of branches or time, its answer is the most useful refusal that any branch ended with, counting a timeout as `no_answer`. It's only `nobody_invited` if nobody was invited. Which reasons are the more useful, and who wins a tie, are only tested.
+- No destination is invited twice, and none is invited unless the plan, a redirect or `ring` names it.
+- A refusal for everyone that comes while the caller is waiting is the final answer, and nobody more is invited.
+- An ordinary refusal from a destination that's ringing ends only its own branch. Others end at the same moment only if they have run out of time, as described next.
 
-**Branches**
-- No destination is invited twice. Nobody is invited unless the plan, a redirect or `ring` names them.
-- With `max_unplanned`, a call has at most that many more branches than its plan has targets and last resorts, plus one for each `ring`.
-- An ordinary refusal or a redirect from a destination that's ringing ends its own branch.
+**Waiting and canceling**
+
+The *cutoff* is the deadline, or `fall_back_after` if that applies and the call hasn't fallen back yet. A target that's waiting is *too late* if its stage is due at or after the cutoff and can't move up, or if the call has fallen back.
+- After each `advance`, `ring` or report, the caller is still waiting just if somebody is ringing, or a target is waiting and isn't too late. At or after the deadline, the caller always has an answer.
+- `next_due()` is none just when there's an answer, and is never past the cutoff.
 - An acceptance, a refusal for everyone, the caller's leaving and the cutoff each cancel everyone else who is still ringing.
-- Apart from those, a branch that's ringing only ends once it has rung for its whole `ring_for`, and a target that's waiting is only skipped if it's too late. Nobody is skipped until the call ends.
-- An `advance` cancels just those who have rung for their whole `ring_for`, or everyone who is ringing once the cutoff has come.
+- Otherwise a branch rings until it refuses, redirects or has rung for its whole `ring_for`, and a target is only skipped if it's too late. Nobody is skipped until the call ends.
+- `advance` and `ring` both cancel everyone who has rung for their whole `ring_for`, and before the cutoff they cancel nobody else.
 - A cancellation goes only to a destination that's ringing, at most once, and never to one as it wins.
-- Every report goes into its sender's history, with its time, and nothing in a history is changed or lost.
 
-**Last resorts**
-- A last resort is only invited before the deadline, when nobody else is ringing and no stage can still start, and if it covers the reason (by its first entry, if it's listed twice). So no redirect gets one invited out of turn.
+**When nobody accepts**
+- A call that runs out of branches or time answers with the most useful refusal that any branch ended with. It only answers `nobody_invited` if nobody was invited.
+- A last resort is only invited before the deadline, when nobody else is ringing and no stage can still start, and if it covers the reason.
 - Before the deadline, the caller never gets an ordinary refusal, or `nobody_invited`, while an untried last resort covers the reason.
-- `fallback_reason()` is none just until a last resort is invited. It's then the reason of the search's most useful refusal, or `unavailable` if the search invited nobody, and it never changes.
+- `fallback_reason()` is none just until a last resort is invited. It's then the reason described above, and it never changes.
 
-**Ringing one more destination**
-- `ring` cancels just those whom advancing to that time would have.
-- Before the cutoff, it invites the destination and leaves it ringing, unless that one has been invited before or is a last resort, or the caller has an answer. A request that's turned down adds no branch.
-- It uses up none of `max_unplanned`. At or after the deadline, it leaves the caller with an answer.
+**Redirects and requests**
+- A redirect from a destination that's ringing is followed, unless it comes at or after the cutoff or the end of its sender's `ring_for`, whether or not you've advanced to that time. That `ring_for` runs from the invitation in the sender's history.
+- In a redirect that's followed, a destination is a loop just if it's the sender, or earlier redirects lead from it back to the sender. Forwards that were `held` or `over_limit` don't count, even if their destination has been invited since. Every other destination is invited, unless it has been already, is a last resort, or is over `max_unplanned`.
+- The sender ends with no cancellation. It's refused as `no_answer` if its redirect came too late to be followed, or names a last resort that's waiting. Otherwise it's `redirected` if it names a destination that has been invited and isn't a loop, even one that has already stopped ringing. Failing that, it's refused as `forwarding_loop` if a destination loops, as `not_found` if it names nobody, or else as `forwarding_limit`.
+- `ring` invites its destination and leaves it ringing, unless the request is turned down, and then it adds no branch. It uses up none of `max_unplanned`.
+- With `max_unplanned`, a call has at most that many more branches than its plan has targets and last resorts, plus one for each `ring`.
 
-**Redirects** from a destination that's ringing
-- One that names a waiting last resort ends its sender as refused (`no_answer`), whatever else it names.
-- One that comes at or after the cutoff, or the end of its sender's `ring_for`, isn't followed. Its sender ends as refused (`no_answer`), with no cancellation. That `ring_for` runs from the invitation in the sender's history.
-
-**Redirects that come in time,** which is before both of those, from a destination that's ringing
-- A destination that the redirect names is a loop just if it's the sender, or earlier redirects lead from it back to the sender. Forwards that were `held` or `over_limit` don't count, even if their destination has been invited since.
-- Every other destination that it names is invited, unless it has been already, is a last resort, or is over `max_unplanned`. That the limit isn't reached too soon is only tested.
-- If all that it names are loops or over the limit, the sender ends with a refusal: `forwarding_loop` if one loops, or else `forwarding_limit`. If it names nobody, that's `not_found`.
-- Otherwise, unless one is held, the sender ends as `redirected`. That doesn't prove that anybody carries on for it, since a destination that has already refused or timed out counts too.
-
-**Printing**
+**Histories and logs**
+- Every report goes into its sender's history, with its time, and nothing in a history is changed or lost.
 - Every report, action, answer, acceptance, event and `NotInvited` prints as one line, with no control character, U+2028 or U+2029 in it.
 
 Every method ends, and no lookup in the package's code can fail. Overflow of its counts is checked at run time, and the proofs are about calls that return.
 
 ## What's only tested
-- That each stage invites its targets, neither early nor late, that a report times out the branches that are overdue, that `next_due()` names those times, and which `ring_for` each branch gets.
-- That a plan that has no targets, or begins too late, is due at 0s.
-- That last resorts are tried in the plan's order, and what they cover by default.
-- That a request to `ring` that's turned down leaves no other trace.
-- The words that reports, actions, answers and events print, how an escape is written, and that no other character is escaped.
-- That a separate program that adds the package can be proved and released. slow/release.sh tries five, including the examples above, and takes several minutes.
-- That redirects get no extra room under `max_unplanned` from a repeat in the plan, or from a `ring` that adds no branch.
-- Time and memory, in wide calls and with hostile redirects.
-- The entries in a history other than reports, the `hung_up` status, and the order of branches and of the actions before the answer.
+- Each stage invites its targets neither early nor late, a report times out the branches that are overdue, and `next_due()` names those times. A plan that has no targets, or begins too late, is due at 0s.
+- Each branch gets the right `ring_for`.
+- The reasons rank as listed above, and a tie goes to the earlier branch.
+- Last resorts are tried in the plan's order, and cover the right reasons by default.
+- A request that's turned down leaves no trace in the branches that the call already has.
+- Redirects don't reach `max_unplanned` too soon. They get no extra room from a repeat in the plan, or from a `ring` that adds no branch.
+- A history has the right entries besides its reports, a loser's status becomes `hung_up`, and the branches and the actions before the answer come in the right order.
+- Everything prints in the right words, with the escapes described above and no others.
+- Wide calls and hostile redirects stay within limits on CPU time, and hostile redirects within one on memory.
+- A separate program that adds the package can be proved and released. slow/release.sh tries five, including the examples above, and takes several minutes.
 
-The tests have examples, and every way in which four destinations can all redirect to each other. Random calls are compared with a plain model after each step, in their actions, `next_due()`, `fallback_reason()`, statuses and histories.
+The tests have examples, and every way in which four destinations can all redirect to each other. Random calls are compared with a plain model after each step, in their actions, `next_due()`, `fallback_reason()`, statuses and histories. To check it all, run `stet prove --thorough` and `stet test --thorough --scripts`.
+
+NOTES.md has the finer rules, and AGENTS.md says where things are in the code.
