@@ -26,7 +26,7 @@ import ./plans { is_last_resort, is_target, search_deadline }
 import ./printing { escaped, is_one_line }
 import ./refusals
 import ./schedule { Schedule }
-import ./switchboard { InviteCause, Switchboard }
+import ./switchboard { Switchboard }
 
 pub type Plan = plans.Plan
 pub type Target = plans.Target

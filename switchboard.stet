@@ -11,8 +11,8 @@ import ./plans { TimeLimit }
 import ./refusals { Reason, Refusal }
 import ./roster { Roster }
 
-// What led to an invitation. A redirect names its sender.
-pub type InviteCause = stage | redirect(Str) | request | fallback(Reason)
+// What leads to an invitation, other than a stage. A redirect names its sender.
+pub type InviteCause = redirect(Str) | request | fallback(Reason)
 
 pub type Switchboard {
   pub readonly now: Duration = 0s,
@@ -185,8 +185,26 @@ pub fn Switchboard.record_forwards(edit self, from: Str, targets: [Text], forwar
   @roster.record_all(from, entries)
 }
 
+// Records why a destination is about to be invited.
+pub fn Switchboard.record_cause(edit self, destination: Str, cause: InviteCause) {
+  require @roster.branches.has(destination)
+  claim moves_nobody(old self, self)
+  claim @history(destination)
+    == (old self).history(destination) + [Entry { at: @now, event: cause.event() }]
+
+  @roster.record(destination, @now, cause.event())
+}
+
+fn InviteCause.event(self) -> Event {
+  match self {
+    :redirect(sender) => :forwarded_from(sender)
+    :request => :rung_on_request
+    :fallback(reason) => :last_resort(reason)
+  }
+}
+
 // Invites a destination, if it's still waiting, and returns whether it was.
-pub fn Switchboard.invite(edit self, destination: Str, cause: InviteCause) -> Bool {
+pub fn Switchboard.invite(edit self, destination: Str) -> Bool {
   claim result == ((old self).status(destination) == :waiting)
   claim if result {
     moves(old self, self, destination, to: :ringing)
@@ -202,22 +220,11 @@ pub fn Switchboard.invite(edit self, destination: Str, cause: InviteCause) -> Bo
   }
 
   if @status(destination) != :waiting { return false }
-  if cause.event() is some(event) { @roster.record(destination, @now, event) }
   @rings_until = proof_only(@rings_until.with_entry(destination, @time_up(destination)))
   @roster.set_status(destination, :ringing)
   @outbox.push(:invite(destination))
   @roster.record(destination, @now, :invited)
   true
-}
-
-// Returns what a history says just before `invited`, if anything.
-fn InviteCause.event(self) -> Event? {
-  match self {
-    :stage => none
-    :redirect(sender) => :forwarded_from(sender)
-    :request => :rung_on_request
-    :fallback(reason) => :last_resort(reason)
-  }
 }
 
 // Withdraws an invitation, if it's still ringing.

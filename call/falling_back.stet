@@ -23,7 +23,8 @@ fn Call.fall_back(edit self) -> Bool {
   // The search is over, so the stages that haven't started never will.
   @board.cancel_all(:timed_out)
   @schedule = Schedule.new([])
-  invite(edit @board, edit @schedule, destination, :fallback(reason))
+  @board.record_cause(destination, :fallback(reason))
+  invite(edit @board, edit @schedule, destination)
   true
 }
 

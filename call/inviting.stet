@@ -16,11 +16,12 @@ fn Call.invite_on_request(edit self, destination: Str, ring_for: TimeLimit?) {
   if @board.was_invited(destination) or @fallback.has(destination) { return }
   @requested = proof_only(@requested + [destination])
   @board.add(destination, ring_for)
-  invite(edit @board, edit @schedule, destination, :request)
+  @board.record_cause(destination, :request)
+  invite(edit @board, edit @schedule, destination)
 }
 
 // Invites a destination and starts its timer, if it's still waiting.
-fn invite(edit board: Switchboard, edit schedule: Schedule, destination: Str, cause: InviteCause) {
+fn invite(edit board: Switchboard, edit schedule: Schedule, destination: Str) {
   // Sums of times are clamped, but any time before a deadline has room for a timer after it.
   proved require board.now + 1us > board.now
   proved require schedule.agrees_with(board)
@@ -31,12 +32,12 @@ fn invite(edit board: Switchboard, edit schedule: Schedule, destination: Str, ca
   claim schedule.timers_left() <= (old schedule).timers_left() + 1
   claim if (old board).status(destination) == :waiting {
     moves(old board, board, destination, to: :ringing)
+      and board.outbox == old board.outbox + [:invite(destination)]
   } else {
     identical(board, old board) and identical(schedule, old schedule)
   }
 
-  if board.invite(destination, cause)
-      and board.roster.branches[destination].ring_for is some(limit) {
+  if board.invite(destination) and board.roster.branches[destination].ring_for is some(limit) {
     schedule.add_timeout(destination, board.now + limit)
   }
 }

@@ -108,7 +108,8 @@ fn Call.forward(edit self, from: Str, target: Str) -> Forward {
     @board.add(target, @board.roster.branches[from].ring_for)
   }
 
-  invite(edit @board, edit @schedule, target, :redirect(from))
+  @board.record_cause(target, :redirect(from))
+  invite(edit @board, edit @schedule, target)
   :invited
 }
 

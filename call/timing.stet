@@ -77,7 +77,7 @@ fn Call.run_schedule(edit self) {
       }
     }
 
-    invite(edit @board, edit @schedule, destination, :stage)
+    invite(edit @board, edit @schedule, destination)
   }
 
   prove @has_fallen_back() or @schedule.follows(@plan.targets, @board)

@@ -21,6 +21,8 @@ proof fn forwards_sum_up(
   before: Call,
   board: Switchboard,
 ) {
+  // A lemma's texts have no limit on their size. A program that adds the package needs this said.
+  require every target in targets { target.size <= Size.max_items() }
   require describes(forwards, targets, from, before, board)
   claim forwards.has(:looped) == any_loops(targets, from, before.redirects)
   claim forwards.has(:held) == any_is_held(targets, before)
