@@ -4,7 +4,7 @@ This Stet package rings several destinations for one caller, side by side or in 
 The package sends nothing and reads no clock, so it suits a request for help as well as a phone call. You tell a `Call` what happened and when, and it returns the actions for you to carry out, in order.
 
 ## A first call
-Run these commands in an empty folder, with the path of this package's folder in place of `DIR`.
+Run these commands in an empty folder, with the path of this package's folder in place of `DIR`. The second takes about a minute the first time.
 
 ```sh
 stet new . tool empty
@@ -208,7 +208,7 @@ The *cutoff* is the deadline, or `fall_back_after` if that applies and the call 
 **Redirects and requests**
 - A redirect from a destination that's ringing is followed, unless it comes at or after the cutoff or the end of its sender's `ring_for`, whether or not you've advanced to that time. That `ring_for` runs from the invitation in the sender's history.
 - In a redirect that's followed, a destination is a loop just if it's the sender, or earlier redirects lead from it back to the sender. Forwards that were `held` or `over_limit` don't count, even if their destination has been invited since. Every other destination is invited, unless it has been already, is a last resort, or is over `max_unplanned`.
-- The sender ends with no cancellation. It's refused as `no_answer` if its redirect came too late to be followed, or names a last resort that's waiting. Otherwise it's `redirected` if it names a destination that has been invited and isn't a loop, even one that has already stopped ringing. Failing that, it's refused as `forwarding_loop` if a destination loops, as `not_found` if it names nobody, or else as `forwarding_limit`.
+- The sender ends with no cancellation. It's refused as `no_answer` if its redirect came too late to be followed, or names a last resort that's waiting. Otherwise it's `redirected` if one of its destinations is invited, or was before and isn't a loop, even if that one has stopped ringing. Failing that, it's refused as `forwarding_loop` if a destination loops, as `not_found` if it names nobody, or else as `forwarding_limit`.
 - `ring` invites its destination and leaves it ringing, unless the request is turned down, and then it adds no branch. It uses up none of `max_unplanned`.
 - With `max_unplanned`, a call has at most that many more branches than its plan has targets and last resorts, plus one for each `ring`.
 
@@ -228,7 +228,8 @@ Every method ends, and no lookup in the package's code can fail. Overflow of its
 - A history has the right entries besides its reports, a loser's status becomes `hung_up`, and the branches and the actions before the answer come in the right order.
 - Everything prints in the right words, with the escapes described above and no others.
 - Wide calls and hostile redirects stay within limits on CPU time, and hostile redirects within one on memory.
-- A separate program that adds the package can be proved and released. slow/release.sh tries five, including the examples above, and takes several minutes.
+- A separate program that adds the package can be proved and released. slow/release.sh tries five, including the examples above, and takes about ten minutes.
+- The first call above prints what's shown. slow/readme.sh follows its steps.
 
 The tests have examples, and every way in which four destinations can all redirect to each other. Random calls are compared with a plain model after each step, in their actions, `next_due()`, `fallback_reason()`, statuses and histories. To check it all, run `stet prove --thorough` and `stet test --thorough --scripts`.
 

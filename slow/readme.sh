@@ -2,7 +2,7 @@
 # Follows README.md's steps to a first call, from an empty folder, and compares what it prints.
 set -eu
 
-package=$(pwd)
+package=$(cd "$(dirname "$0")/.." && pwd)
 scratch=$(mktemp -d)
 trap 'rm -rf "$scratch"' EXIT
 
