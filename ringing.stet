@@ -360,6 +360,7 @@ pub fn Call.ring(
 
   // The invitation is new, so it's among the actions that are returned.
   proof invitation_is_in_outbox(old @board, @board, destination)
+  prove if is_granted { @board.outbox.has(:invite(destination)) }
   prove cancels_exactly(old @board, @board, @board.outbox)
   @board.take_actions()
 }

@@ -45,6 +45,7 @@ fn invite(edit board: Switchboard, edit schedule: Schedule, destination: Str) {
 // Whether a request comes before the cutoff, and the rules that must always hold let it invite a
 // destination.
 spec fn Call.may_ring(self, destination: Str, at: Duration) -> Bool {
+  opaque
   at < @cutoff()
     and @board.answer is none
     and not @board.was_invited(destination)
