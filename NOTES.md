@@ -21,6 +21,7 @@ Neither SPEC.md nor README.md gives these.
 - A target that's listed twice goes by its entry with the shortest delay, and the first of those on a tie. A last resort goes by its first entry, even if only a later one covers the reason. A destination that's listed as both is only a target.
 - `fall_back_after` is ignored if it's not before the deadline. It may be 0s, and then no target is rung.
 - Branches are in order of delay, and then as the plan lists them. The last resorts come next, and are `waiting` from the start. Those that redirects or `ring` added come last, in the order that they were added.
+- Branches that are overdue together are canceled in order of when their time was up, and then by name. The deadline and `fall_back_after` cancel in the branches' order.
 - A time that's earlier than one already given counts as that later time.
 - A report or a request comes before any timer that's overdue. So an acceptance wins even past the deadline, if the caller hasn't been answered yet, and a late refusal keeps its reason.
 - Progress only goes into the history.
